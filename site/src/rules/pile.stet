@@ -1,0 +1,31 @@
+// A pile is a hundred beads in a row of bins. The heap that fell is one, and so is a guess at it.
+
+pub const bead_count = 100
+pub const bin_count = 17
+
+pub type Bin = Int where 0 <= it < bin_count
+
+pub type Pile { pub readonly counts: List<Int> }
+  claim @counts.size == bin_count
+  claim every count in @counts { count >= 0 }
+  claim @counts.sum() == bead_count
+
+pub fn Pile.new(take counts: List<Int>) -> Pile {
+  proved require counts.size == bin_count and counts.sum() == bead_count
+  proved require every count in counts { count >= 0 }
+
+  Pile { counts }
+}
+
+// The pile that beads make when they land in these bins.
+pub fn Pile.from_landings(landings: [Bin]) -> Pile {
+  require landings.size == bead_count
+  claim every bin in 0..bin_count {
+    result.counts[bin] == landings.count(landing => landing == bin)
+  }
+
+  var counts = List.filled(bin_count, 0)
+  for landing in landings { counts[landing] += 1 }
+
+  Pile { counts }
+}
