@@ -5,6 +5,9 @@ pub const bin_count = 17
 
 pub type Bin = Int where 0 <= it < bin_count
 
+// The bins from `start` up to, but not including, `end`.
+pub data Stretch { start: Int, end: Int } where 0 <= start <= end <= bin_count
+
 pub type Pile { pub readonly counts: List<Int> }
   claim @counts.size == bin_count
   claim every count in @counts { count >= 0 }
@@ -29,3 +32,5 @@ pub fn Pile.from_landings(landings: [Bin]) -> Pile {
 
   Pile { counts }
 }
+
+pub fn Pile.beads_in(self, stretch: Stretch) -> Int { @counts[stretch.start..stretch.end].sum() }
