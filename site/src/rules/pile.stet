@@ -34,3 +34,20 @@ pub fn Pile.from_landings(landings: [Bin]) -> Pile {
 }
 
 pub fn Pile.beads_in(self, stretch: Stretch) -> Int { @counts[stretch.start..stretch.end].sum() }
+
+// Where the pile would balance, in hundredths of a bin from the middle of the first one.
+pub fn Pile.center(self) -> Int {
+  var total = 0
+  for bin, count in @counts { total += bin * count }
+
+  100 * total / bead_count
+}
+
+// How far the average bead is from the center, in hundredths of a bin.
+pub fn Pile.spread(self) -> Int {
+  center = @center()
+  var total = 0
+  for bin, count in @counts { total += (100 * bin - center).abs() * count }
+
+  total / bead_count
+}

@@ -1,0 +1,136 @@
+// What a guess got right and wrong. This sees only the beads that fell, and never the ramps.
+import ./humps { Humps, find_humps, has_two_humps }
+import ./pile { Bin, Pile, Stretch, bin_count }
+
+pub const recent_count = 10
+
+pub type Side = left | right
+
+pub type Shape =
+  | exact
+  | close
+  | missed_hump(Side, Stretch)
+  | blurred_humps(valley: Stretch)
+  | both_humps(valley: Stretch)
+  | false_valley(Stretch)
+  | shifted(Side)
+  | too_wide
+  | too_narrow
+
+pub type Outliers = absent | inflated | forgotten | fair
+pub type Recency = typical | followed(Side) | resisted(Side)
+
+pub data Feedback { shape: Shape, outliers: Outliers, recency: Recency }
+
+pub fn Shape.is_missed_hump(self) -> Bool { self is :missed_hump(_, _) | :blurred_humps(_) }
+
+pub fn judge(guess: Pile, heap: Pile, recent: [Bin]) -> Feedback {
+  claim if result.shape.is_missed_hump() or result.shape is :both_humps(_) { has_two_humps(heap) }
+
+  // However a hump is defined, nobody is blamed for missing one unless the heap clearly falls and
+  // then rises again, and a perfect guess is blamed for nothing.
+  claim if result.shape.is_missed_hump() { falls_and_rises(heap.counts) }
+  claim if guess == heap {
+    result.shape == :exact
+      and result.outliers is :absent | :fair
+      and result.recency is not :followed(_)
+  }
+
+  Feedback {
+    shape: judge_shape(guess, heap),
+    outliers: judge_outliers(guess, heap),
+    recency: judge_recency(guess, heap, recent),
+  }
+}
+
+spec fn falls_and_rises(counts: [Int]) -> Bool {
+  any low in 0..counts.size {
+    (any left in 0..low { counts[left] >= counts[low] + 3 })
+      and (any right in low + 1..counts.size { counts[right] >= counts[low] + 3 })
+  }
+}
+
+// A valley has to be off by this many beads to be worth a mention.
+const valley_margin = 6
+
+fn judge_shape(guess: Pile, heap: Pile) -> Shape {
+  if guess == heap { return :exact }
+  if find_humps(heap) is some(humps) {
+    if judge_humps(guess, heap, humps) is some(shape) { return shape }
+  } else if find_humps(guess) is some(drawn) {
+    valley = drawn.floor()
+    if heap.beads_in(valley) >= guess.beads_in(valley) + valley_margin {
+      return :false_valley(valley)
+    }
+  }
+
+  shift = guess.center() - heap.center()
+  if shift.abs() >= 60 { return :shifted(side_of(shift)) }
+  if is_much_wider(guess, heap) { return :too_wide }
+  if is_much_wider(heap, guess) { :too_narrow } else { :close }
+}
+
+fn is_much_wider(pile: Pile, other: Pile) -> Bool { 4 * pile.spread() > 5 * other.spread() }
+
+fn judge_humps(guess: Pile, heap: Pile, humps: Humps) -> Shape? {
+  (left, valley, right) = (humps.left_side(), humps.floor(), humps.right_side())
+  if is_mostly_missing(guess.beads_in(left), heap.beads_in(left)) {
+    return :missed_hump(:left, left)
+  }
+
+  if is_mostly_missing(guess.beads_in(right), heap.beads_in(right)) {
+    return :missed_hump(:right, right)
+  }
+
+  // Rounding a sketch can leave a dent of a bead or two that nobody drew.
+  if humps.depth(guess) > 2 { return :both_humps(valley) }
+  is_filled_in = guess.beads_in(valley) >= heap.beads_in(valley) + valley_margin
+  if is_filled_in and find_humps(guess) is none { :blurred_humps(valley) } else { none }
+}
+
+fn is_mostly_missing(drawn: Int, fell: Int) -> Bool { 3 * drawn < fell }
+
+// The thin edges of a heap, where its outliers lie. An edge where nothing fell is left out, since
+// beads that are drawn there can't be put down to any outlier.
+pub fn fringes(heap: Pile) -> List<Stretch> {
+  left = Stretch { start: 0, end: fringe_width(heap.counts) }
+  right = Stretch { start: bin_count - fringe_width(heap.counts.reversed()), end: bin_count }
+  [left, right].filter(fringe => heap.beads_in(fringe) > 0)
+}
+
+// A fringe has at most four beads in any bin, and eight in all.
+fn fringe_width(counts: [Int]) -> Int {
+  var beads = 0
+  for width, count in counts {
+    beads += count
+    if count > 4 or beads > 8 { return width }
+  }
+
+  counts.size
+}
+
+pub fn beads_on_fringes(pile: Pile, heap: Pile) -> Int {
+  fringes(heap).sum(fringe => pile.beads_in(fringe))
+}
+
+fn judge_outliers(guess: Pile, heap: Pile) -> Outliers {
+  (drawn, fell) = (beads_on_fringes(guess, heap), beads_on_fringes(heap, heap))
+  if fell == 0 { return :absent }
+  if drawn >= fell + 5 and 2 * drawn >= 3 * fell { return :inflated }
+  if fell >= 3 and is_mostly_missing(drawn, fell) { :forgotten } else { :fair }
+}
+
+// How far to the right of the heap's center the recent beads fell, in hundredths of a bin.
+pub fn drift(heap: Pile, recent: [Bin]) -> Int { 100 * recent.sum() / recent_count - heap.center() }
+
+fn judge_recency(guess: Pile, heap: Pile, recent: [Bin]) -> Recency {
+  pull = drift(heap, recent)
+  if pull.abs() < 40 { return :typical }
+  side = side_of(pull)
+  shift = guess.center() - heap.center()
+  if shift.abs() >= 25 and side_of(shift) == side { :followed(side) } else { :resisted(side) }
+}
+
+fn side_of(offset: Int) -> Side {
+  if offset < 0 { :left } else { :right }
+}

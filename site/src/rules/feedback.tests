@@ -1,0 +1,50 @@
+import ./samples { landings_at, pile_at }
+
+// The bell is centered on bin 8, with four outliers on each side.
+fn bell() -> Pile { pile_at(4, [1, 3, 11, 20, 30, 20, 11, 3, 1]) }
+fn twins() -> Pile { pile_at(3, [5, 10, 10, 5, 0, 0, 10, 25, 25, 10]) }
+
+test "a hump that wasn't drawn is named by its side" {
+  expect judge_shape(pile_at(9, [20, 30, 30, 20]), twins())
+    == :missed_hump(:left, Stretch { start: 0, end: 7 })
+  expect judge_shape(pile_at(3, [20, 30, 30, 20]), twins())
+    == :missed_hump(:right, Stretch { start: 9, end: 17 })
+}
+
+test "one mound over two humps blurs them, and even a shallow dip catches them" {
+  valley = Stretch { start: 7, end: 9 }
+  expect judge_shape(pile_at(3, [10; 10]), twins()) == :blurred_humps(valley)
+  expect judge_shape(pile_at(4, [12, 12, 10, 9, 9, 14, 17, 17]), twins()) == :both_humps(valley)
+}
+
+test "two humps that are drawn in the wrong place weren't missed" {
+  expect judge_shape(pile_at(1, [5, 10, 10, 5, 0, 0, 10, 25, 25, 10]), twins()) == :shifted(:left)
+}
+
+test "a guess at a single hump is judged by its valleys, its place and its width" {
+  expect judge_shape(bell(), bell()) == :exact
+  expect judge_shape(twins(), bell()) == :false_valley(Stretch { start: 7, end: 9 })
+  expect judge_shape(pile_at(7, [15, 20, 30, 20, 15]), bell()) == :shifted(:right)
+  expect judge_shape(pile_at(4, [10; 10]), bell()) == :too_wide
+  expect judge_shape(pile_at(7, [25, 50, 25]), bell()) == :too_narrow
+  expect judge_shape(pile_at(6, [15, 20, 30, 20, 15]), bell()) == :close
+}
+
+test "outliers loom too large once five extra beads are drawn among them" {
+  expect fringes(bell()) == [Stretch { start: 0, end: 6 }, Stretch { start: 11, end: 17 }]
+  expect judge_outliers(pile_at(5, [7, 10, 20, 27, 20, 10, 6]), bell()) == :inflated
+  expect judge_outliers(pile_at(5, [6, 10, 20, 28, 20, 10, 6]), bell()) == :fair
+  expect judge_outliers(pile_at(5, [1, 14, 20, 30, 20, 14, 1]), bell()) == :forgotten
+}
+
+test "outliers aren't blamed if there weren't any" {
+  expect judge_outliers(pile_at(0, [10; 10]), pile_at(7, [25, 50, 25])) == :absent
+}
+
+test "the last beads are blamed only if they and the guess lean the same way" {
+  leftward = pile_at(6, [25, 50, 25])
+  expect judge_recency(leftward, bell(), landings_at(6, [5, 5])) == :followed(:left)
+  expect judge_recency(leftward, bell(), landings_at(9, [5, 5])) == :resisted(:right)
+  expect judge_recency(leftward, bell(), landings_at(7, [4, 4, 2])) == :typical
+  expect judge_recency(pile_at(7, [30, 50, 20]), bell(), landings_at(6, [5, 5])) == :resisted(:left)
+}
