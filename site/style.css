@@ -50,6 +50,8 @@ canvas {
   user-select: none;
 }
 
+canvas.drawing { cursor: crosshair; touch-action: none }
+
 h1 {
   color: var(--amber);
   font-size: 2.6rem;
@@ -64,6 +66,60 @@ h1 small {
   font-style: italic;
 }
 
+h1, h2 { letter-spacing: 0 }
+
+.panel {
+  grid-area: panel;
+  display: flex;
+  flex-direction: column;
+  gap: 1rem;
+  color: var(--mist);
+  font-size: 1rem;
+}
+
+.panel > * { margin: 0 }
+
+.panel h2 {
+  color: var(--chalk);
+  font-family: var(--font-heading);
+  font-size: 1.7rem;
+  font-weight: 400;
+  line-height: 1.2;
+}
+
+strong { color: var(--chalk) }
+
+.steps {
+  display: grid;
+  gap: 1rem;
+  margin: 0.25rem 0;
+  padding: 0;
+  list-style: none;
+}
+
+.steps li { position: relative; margin: 0; padding-left: 2.75rem }
+
+.steps li::before {
+  content: counter(list-item);
+  position: absolute;
+  inset: 0.2rem auto auto 0;
+  width: 2rem;
+  border: 1px solid var(--brass);
+  border-radius: 50%;
+  color: var(--brass);
+  font: italic 1.1rem / 1.9rem var(--font-heading);
+  text-align: center;
+}
+
+.actions { display: flex; flex-wrap: wrap; gap: 0.5rem }
+.actions button { min-height: 3rem; padding-inline: 1.1rem; font-size: 1rem }
+.actions .primary { flex: 1 }
+
+.hint { font-size: 0.875rem }
+.pace { display: flex; gap: 1rem; align-items: center; justify-content: space-between }
+.tally { font-variant-numeric: tabular-nums }
+.tally progress { width: 100% }
+
 @media (width < 44rem) and (orientation: portrait), (width < 34rem) {
   main {
     grid-template: "header" auto "stage" auto "panel" 1fr "footer" auto / minmax(0, 34rem);
@@ -73,6 +129,11 @@ h1 small {
   }
 
   canvas { position: static }
+
+  /* The buttons come first, so that they're in reach without scrolling the cabinet away. */
+  .actions { order: -1 }
+
+  .panel h2 { font-size: 1.4rem }
   h1 { font-size: 1.5rem }
   h1 small { font-size: 0.6em }
 }

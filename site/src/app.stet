@@ -1,11 +1,14 @@
 import site
+import ./keys
+import ./panel { Panel }
 import ./stage { Stage }
 
 const config = site.Config { base: "./" }
 
 view Page() {
-  <main>
+  <main on.keydown={keys.press(event)}>
     <header><h1><small>"Draw the "</small>"Hidden Heap"</h1></header>
     <Stage/>
+    <Panel/>
   </main>
 }

@@ -1,10 +1,50 @@
-import test_tabs { css, open_tab, wait }
+import test_tabs { BrowserTab, becomes_true, css, wait }
+import ./player { bin_x, color_at, is_amber, open_game, watch_beads }
+import ./rules/board { boards_for_show }
 
 with test_tabs
 
-test "the page opens with a red curtain over the bins" {
-  tab = open_tab("/")
-  wait(100ms)
-  color = tab.color_at(css("canvas"), 300.0, 600.0)
+test "a red curtain covers the bins, before and after the beads fall" {
+  set_time_limit(120s)
+  tab = open_game("/?show=1")
+  wait(1s)
+  color = color_at(tab, bin_x(6), 740)
   expect color.r > 2 * color.g
+  watch_beads(tab)
+  expect color_at(tab, bin_x(6), 740) == color
+}
+
+fn lit_bins(tab: BrowserTab) -> List<Int> {
+  List.filled_by(17, bin => bin).filter(bin => is_amber(color_at(tab, bin_x(bin), 413)))
+}
+
+test "beads flash past one at a time, over the bins that they land in" {
+  set_time_limit(120s)
+  tab = open_game("/?show=1")
+  tab.set_frame_rate(60)
+  wait(1s)
+  tab.click("Drop the beads")
+
+  // A flash is too brief for `becomes_true` to be sure of seeing it.
+  var sightings = List<Text>()
+  while not tab.has_text(css(".tally"), "6 of 100") {
+    wait(30ms)
+    for bin in lit_bins(tab) {
+      sighting = "{tab.texts(css(".tally"))[0]}: {bin}"
+      if not sightings.has(sighting) { sightings.push(sighting) }
+    }
+  }
+
+  landings = boards_for_show(1)[0].landings()
+  expect sightings == List.filled_by(5, i => "{i + 1} of 100 beads: {landings[i]}")
+}
+
+test "no bead falls while the tab is hidden" {
+  tab = open_game("/?show=1")
+  tab.click("Drop the beads")
+  tab.hide()
+  wait(5m)
+  tab.show()
+  wait(500ms)
+  expect tab.texts(css(".tally")) == ["0 of 100 beads"]
 }

@@ -1,20 +1,65 @@
-// The canvas.
+// The canvas, and the pointer that draws on it.
 import browser
-import ./paint/geometry { cabinet }
+import ./game
+import ./paint/geometry { Point, cabinet, mark_at, slot }
 import ./paint/scene
 
 pub view Stage() {
-  <canvas id="stage" role="img" aria-label="The cabinet" on.mount={await animate(element)}></canvas>
+  // Only one pointer draws at a time, so a resting palm or a second finger leaves no mark.
+  var drawing_pointer: Int? = none
+
+  fn press(event: PointerEvent) {
+    at = point_of(event)
+    if @drawing_pointer is not none or event.button != 0 or at.y < slot.bottom() { return }
+    if game.phase != :drawing { return }
+    @drawing_pointer = event.id
+    game.extend_stroke(mark_at(at))
+  }
+
+  fn release(event: PointerEvent) {
+    if @drawing_pointer != event.id { return }
+    @drawing_pointer = none
+    game.finish_stroke()
+  }
+
+  <canvas
+    id="stage"
+    role="img"
+    aria-label="The cabinet"
+    class.drawing={game.phase == :drawing}
+    on.pointerdown={press(event)}
+    on.pointermove={
+      if @drawing_pointer == event.id { game.extend_stroke(mark_at(point_of(event))) }
+    }
+    on.pointerup={release(event)}
+    on.pointercancel={release(event)}
+    on.mount={await animate(element)}
+  ></canvas>
+}
+
+fn point_of(event: PointerEvent) -> Point {
+  scale = cabinet.width / event.width
+  Point { x: event.x * scale, y: event.y * scale }
 }
 
 fn animate(canvas: HTMLCanvasElement) {
   pen = canvas.get_context("2d") else return
+  var last_frame = await Window.next_frame()
   loop {
     scale = fit_to_screen(canvas)
     pen.set_transform(scale, 0, 0, scale, 0, 0)
     pen.clear_rect(0, 0, cabinet.width, cabinet.height)
-    scene.paint(pen)
-    _ = await Window.next_frame()
+    scene.paint(
+      pen,
+      game.round,
+      game.cursor,
+      Window.matches_media("(prefers-reduced-motion: reduce)"),
+    )
+    now = await Window.next_frame()
+
+    // A hidden tab gets no frames, so the game waits for the player to come back.
+    game.advance(min(now - last_frame, 250.0) / 1000.0)
+    last_frame = now
   }
 }
 

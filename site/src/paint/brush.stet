@@ -11,7 +11,6 @@ pub const night = "#0b1519"
 
 pub table Glass | body: Str | shade: Str {
   amber         | "#ffc247" | "#b9741a"
-  pearl         | "#fff6e6" | "#bfa9a0"
   coral         | "#ff7a6b" | "#b23f3c"
   sky           | "#6fd8ff" | "#2b84b3"
 }

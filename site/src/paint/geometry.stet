@@ -1,5 +1,6 @@
 // Where the parts of the cabinet are, in the canvas's own units.
 import ../rules/pile { bin_count }
+import ../rules/sketch { Mark, full_height }
 
 pub data Point { x: F64, y: F64 }
 pub data Area { left: F64, top: F64, width: F64, height: F64 }
@@ -30,6 +31,23 @@ fn opening(top: F64, height: F64) -> Area {
 }
 
 pub fn bin_x(bin: Int) -> F64 { bins.left + bin_width * (F64(bin) + 0.5) }
+
+// Beads stack in a zigzag, so each one adds its radius to the height. They're squeezed together if
+// that's the only way for `count` of them to fit in the bin.
+pub fn bead_place(bin: Int, level: Int, count: Int) -> Point {
+  rise = min(bead_radius, (bins.height - 2.0 * bead_radius) / F64(max(count - 1, 1)))
+  offset = if level % 2 == 0 { -7.0 } else { 7.0 }
+  Point { x: bin_x(bin) + offset, y: bins.bottom() - bead_radius - rise * F64(level) }
+}
+
+pub fn sketch_y(height: Int) -> F64 { bins.bottom() - bins.height * F64(height) / F64(full_height) }
+
+pub fn mark_at(point: Point) -> Mark {
+  Mark {
+    across: (point.x - bin_x(0)) / bin_width,
+    height: (bins.bottom() - point.y) / bins.height * F64(full_height),
+  }
+}
 
 pub fn blend(from: F64, to: F64, share: F64) -> F64 { from + (to - from) * share }
 

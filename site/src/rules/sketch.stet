@@ -15,6 +15,37 @@ pub fn Sketch.is_blank(self) -> Bool { @heights.all(height => height == 0) }
 
 pub fn Sketch.set(edit self, bin: Bin, height: Height) { @heights[bin] = height }
 
+// A point on a stroke. `across` is counted in bins, and is a whole number at the middle of each.
+pub data Mark { across: F64, height: F64 }
+
+fn Mark.bin(self) -> Bin { @across.round().to_int_clamped(0, bin_count - 1) }
+
+fn rounded(height: F64) -> Height { height.round().to_int_clamped(0, full_height) }
+
+// A bin takes the height at which the stroke last crossed its middle, so a shape comes out the same
+// whichever way it's drawn. A stroke that stays in one bin drags that bin up and down.
+pub fn Sketch.with_stroke(self, marks: [Mark]) -> Sketch {
+  var sketch = self
+  for end in [marks.first(), marks.last()] {
+    if end is some(mark) { sketch.set(mark.bin(), rounded(mark.height)) }
+  }
+
+  if marks.all(mark => mark.bin() == marks[0].bin()) { return sketch }
+  for i in 1..marks.size { sketch.trace_line(marks[i - 1], marks[i]) }
+
+  sketch
+}
+
+fn Sketch.trace_line(edit self, from: Mark, to: Mark) {
+  if from.across == to.across { return }
+  for bin in 0..bin_count {
+    share = (F64(bin) - from.across) / (to.across - from.across)
+    if 0.0 <= share <= 1.0 {
+      @set(bin, rounded(from.height + share * (to.height - from.height)))
+    }
+  }
+}
+
 // Shares the beads out in proportion to the heights. What's left over from rounding one bin is
 // carried to the next, so no bead is lost and the pile doesn't drift to either side.
 pub fn Sketch.to_pile(self) -> Pile? {

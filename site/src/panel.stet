@@ -1,0 +1,88 @@
+// The words and buttons beside the cabinet, for each phase of a round.
+import icons { Icon }
+import ./game
+import ./rules/pile { bead_count }
+import ./rules/round { Pace }
+
+pub view Panel() {
+  <section class="panel">
+    match game.phase {
+      :ready => <Ready/>
+      :watching => <Watching/>
+      :drawing => <Drawing/>
+    }
+  </section>
+}
+
+view Ready() {
+  <h2>"Can you picture a pile that you never saw?"</h2>
+  <ol class="steps">
+    <li>
+      <strong>"Watch"</strong>" a hundred beads rattle through hidden pegs and flash past the slot."
+    </li>
+    <li>
+      <strong>"Draw"</strong>
+      " the heap that they made. Ramps can leave it lopsided, narrow or split in two."
+    </li>
+    <li>
+      <strong>"Lift the curtain."</strong>
+      " Your beads hop from bin to bin until they match. The fewer hops, the better."
+    </li>
+  </ol>
+  <div class="actions">
+    <button class="primary" autofocus on.click={game.release_beads()}>
+      <Icon name={icons.play}/>"Drop the beads"
+    </button>
+  </div>
+  <PacePicker/>
+}
+
+view Watching() {
+  live seen = game.round.beads_seen()
+
+  <h2>"Watch the slot"</h2>
+  <p>
+    "Each bead drops straight into the bin below it. Don't count. Just get a feel for where they go."
+  </p>
+  <label class="tally">
+    "{@seen} of {bead_count} beads"
+    <progress max={bead_count} value={@seen}></progress>
+  </label>
+  <PacePicker/>
+}
+
+view Drawing() {
+  <h2>"Now draw the heap"</h2>
+  <p>"Drag across the curtain to chalk its outline, and go over any part again to change it."</p>
+  <p>
+    "Only the shape matters. Large or small, your line is filled with exactly {bead_count} beads."
+  </p>
+  <div class="actions">
+    <button class="primary" disabled={game.guess is none} autofocus={game.guess is not none}>
+      <Icon name={icons.theater}/>"Lift the curtain"
+    </button>
+    <button disabled={game.guess is none} on.click={game.wipe()}>
+      <Icon name={icons.eraser}/>"Wipe"
+    </button>
+  </div>
+  <p class="hint" role="status">
+    if game.cursor is some(bin) {
+      "Bin {bin + 1} has {(game.guess?.counts[bin] else 0).with_noun("bead", "beads")}."
+    } else {
+      <span class="wide-only">"No mouse? ← and → pick a bin, and ↑ and ↓ change its height."</span>
+    }
+  </p>
+}
+
+view PacePicker() {
+  <div class="pace">
+    "Pace"
+    <div class="segmented" role="group" aria-label="Pace">
+      for pace in Pace.all {
+        <button aria-pressed={pace == game.pace} on.click={game.choose_pace(pace)}>
+          {pace.label}
+        </button>
+      }
+    </div>
+  </div>
+}

@@ -1,0 +1,45 @@
+// What a player does and sees, for the page tests. Places on the canvas are written out here, and
+// not taken from the code that paints it.
+import test_tabs { BrowserTab, TestColor, becomes_true, css, open_tab, wait }
+
+// In a window of this size, a unit of the canvas is one pixel.
+pub fn open_game(address: Str) -> BrowserTab {
+  tab = open_tab(address)
+  tab.resize(1280, 872)
+  tab.set_frame_rate(4)
+  tab
+}
+
+pub fn color_at(tab: BrowserTab, x: Int, y: Int) -> TestColor {
+  tab.color_at(css("canvas"), F64(x), F64(y))
+}
+
+pub fn bin_x(bin: Int) -> Int { 52 + 36 * bin }
+
+pub fn is_amber(color: TestColor) -> Bool { (color.r, color.g, color.b) == (255, 194, 71) }
+pub fn is_blue(color: TestColor) -> Bool { (color.r, color.g, color.b) == (111, 216, 255) }
+
+pub fn watch_beads(tab: BrowserTab) {
+  tab.click("Drop the beads")
+  expect becomes_true(60s, () => tab.is_visible("Now draw the heap"))
+}
+
+// Drags through these bins, at heights in pixels above the floor.
+pub fn draw(tab: BrowserTab, outline: [(Int, Int)]) {
+  for index, (bin, height) in outline {
+    tab.point_at(css("canvas"), F64(bin_x(bin)), F64(790 - height))
+    if index == 0 { tab.pointer_down() }
+  }
+
+  tab.pointer_up()
+  wait(500ms)
+}
+
+// Counts the beads in each bin from the floor up, by the color at the middle of each.
+pub fn painted_beads(tab: BrowserTab, is_bead: fn(TestColor) -> Bool) -> List<Int> {
+  List.filled_by(17, bin => {
+    var count = 0
+    while is_bead(color_at(tab, bin_x(bin) - 7 + count % 2 * 14, 782 - 8 * count)) { count += 1 }
+    count
+  })
+}

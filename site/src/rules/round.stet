@@ -1,0 +1,79 @@
+// The play of one board, from the first bead to the verdict. A step that's out of turn is ignored.
+import ./board { Board }
+import ./pile { Bin, bead_count }
+import ./sketch { Mark, Sketch, full_height }
+
+pub type Phase = ready | watching | drawing
+
+pub table Pace | label: Str | beads_a_second: F64 {
+  slow         | "Slow"     | 2.5
+  steady       | "Steady"   | 4.0
+  quick        | "Quick"    | 7.0
+}
+
+// A bead in the slot, and how far through it is, from 0 to 1.
+pub data Flash { bin: Bin, progress: F64 }
+
+pub type Round {
+  pub readonly board: Board,
+  pub readonly phase: Phase = :ready,
+  // How long this phase has lasted.
+  pub readonly seconds: F64 = 0.0,
+  // Bead n is in the slot from beat n to beat n + 1. The first beats give the eye time to settle.
+  beat: F64 = -3.0,
+  finished_strokes: Sketch = Sketch(),
+  stroke: List<Mark> = [],
+}
+
+pub fn Round.new(take board: Board) -> Round { Round { board } }
+
+pub fn Round.release_beads(edit self) {
+  if @phase == :ready { @enter(:watching) }
+}
+
+pub fn Round.advance(edit self, seconds: F64, pace: Pace) {
+  @seconds += seconds
+  if @phase == :watching {
+    // However slow the frames are, every bead is in at least two of them.
+    @beat += min(seconds * pace.beads_a_second, 0.5)
+    if @beat >= F64(bead_count + 1) { @enter(:drawing) }
+  }
+}
+
+fn Round.enter(edit self, phase: Phase) {
+  @phase = phase
+  @seconds = 0.0
+}
+
+pub fn Round.beads_seen(self) -> Int { (@beat.floor() + 1.0).to_int_clamped(0, bead_count) }
+
+pub fn Round.flash(self) -> Flash? {
+  fall = try @board.falls.get(try @beat.floor().to_int())
+  Flash { bin: fall.bin, progress: @beat.floor_mod(1.0) }
+}
+
+// The sketch so far, including a stroke that's still being drawn.
+pub fn Round.sketch(self) -> Sketch { @finished_strokes.with_stroke(@stroke) }
+
+pub fn Round.is_mid_stroke(self) -> Bool { not @stroke.is_empty() }
+pub fn Round.is_on_first_stroke(self) -> Bool { @finished_strokes.is_blank() }
+
+pub fn Round.extend_stroke(edit self, mark: Mark) {
+  if @phase == :drawing { @stroke.push(mark) }
+}
+
+pub fn Round.finish_stroke(edit self) {
+  @finished_strokes = @sketch()
+  @stroke.clear()
+}
+
+pub fn Round.nudge(edit self, bin: Bin, change: Int) {
+  if @phase != :drawing { return }
+  @finished_strokes.set(bin, (@finished_strokes.heights[bin] + change).clamp(0, full_height))
+}
+
+pub fn Round.wipe(edit self) {
+  if @phase != :drawing { return }
+  @finished_strokes = Sketch()
+  @stroke.clear()
+}

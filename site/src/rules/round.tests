@@ -1,0 +1,21 @@
+import ./board { boards_for_show }
+
+fn new_round() -> Round { Round(boards_for_show(1)[0]) }
+
+test "nothing falls until the beads are released" {
+  var round = new_round()
+  for _ in 0..20 { round.advance(1.0, :quick) }
+  expect round.phase == :ready and round.beads_seen() == 0 and round.flash() is none
+}
+
+test "every bead flashes by in order, at any pace and frame rate" (pace: Pace, frame_ms: u16) {
+  var round = new_round(), seen = List<Bin>()
+  round.release_beads()
+  while round.phase == :watching {
+    round.advance((F64(frame_ms) + 4.0) / 1000.0, pace)
+    if round.flash() is some(flash) and round.beads_seen() > seen.size { seen.push(flash.bin) }
+  }
+
+  expect seen == round.board.landings()
+  expect round.phase == :drawing and round.flash() is none
+}

@@ -1,0 +1,61 @@
+import test_tabs { BrowserTab, css, wait }
+import ./player { bin_x, draw, is_blue, open_game, painted_beads, watch_beads }
+import ./rules/samples { pile_at }
+
+with test_tabs
+
+fn ready_to_draw() -> BrowserTab {
+  tab = open_game("/?show=1")
+  watch_beads(tab)
+  tab
+}
+
+test "a line is filled with a hundred beads, and can be touched up or wiped" {
+  set_time_limit(120s)
+  tab = ready_to_draw()
+  expect tab.is_disabled("Lift the curtain")
+  draw(tab, [(2, 0), (7, 85), (12, 0)])
+  expect painted_beads(tab, is_blue) == pile_at(3, [4, 8, 12, 16, 20, 16, 12, 8, 4]).counts
+  expect tab.is_enabled("Lift the curtain")
+
+  draw(tab, [(7, -10)])
+  expect painted_beads(tab, is_blue) == pile_at(3, [5, 10, 15, 20, 0, 20, 15, 10, 5]).counts
+
+  tab.click("Wipe")
+  wait(500ms)
+  expect painted_beads(tab, is_blue).sum() == 0 and tab.is_disabled("Lift the curtain")
+}
+
+test "nothing can be drawn until the last bead has fallen, or on the doors" {
+  set_time_limit(120s)
+  tab = open_game("/?show=1")
+  draw(tab, [(2, 50), (7, 85)])
+  watch_beads(tab)
+  draw(tab, [(2, 550), (7, 585)])
+  expect tab.is_disabled("Lift the curtain")
+}
+
+test "the arrow keys draw" {
+  set_time_limit(120s)
+  tab = ready_to_draw()
+  for key in ["up", "up", "left", "up", "left", "down", "left", "up", "up"] { tab.press(key) }
+  wait(500ms)
+  expect painted_beads(tab, is_blue) == pile_at(5, [40, 0, 20, 40]).counts
+  expect tab.is_visible("Bin 6 has 40 beads.") and tab.is_focused("Lift the curtain")
+  tab.press("backspace")
+  expect tab.is_disabled("Lift the curtain")
+  tab.press("up")
+  expect tab.is_visible("Bin 6 has 100 beads.")
+}
+
+test "a second finger leaves no mark, and an interrupted stroke keeps what it drew" {
+  set_time_limit(120s)
+  tab = ready_to_draw()
+  tab.finger_down(css("canvas"), F64(bin_x(1)), 500.0)
+  tab.finger_down(css("canvas"), F64(bin_x(12)), 600.0, finger: 2)
+  tab.finger_move(css("canvas"), F64(bin_x(14)), 600.0, finger: 2)
+  tab.finger_move(css("canvas"), F64(bin_x(4)), 500.0)
+  tab.cancel_touch()
+  draw(tab, [(9, 290)])
+  expect painted_beads(tab, is_blue) == pile_at(1, [20, 20, 20, 20, 0, 0, 0, 0, 20]).counts
+}
