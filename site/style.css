@@ -115,6 +115,9 @@ strong { color: var(--chalk) }
 .actions button { min-height: 3rem; padding-inline: 1.1rem; font-size: 1rem }
 .actions .primary { flex: 1 }
 
+.yours { color: var(--sky) }
+.real { color: var(--amber) }
+.panel .score { color: var(--chalk); font-size: 2.75rem; font-variant-numeric: lining-nums tabular-nums; line-height: 1 }
 .hint { font-size: 0.875rem }
 .pace { display: flex; gap: 1rem; align-items: center; justify-content: space-between }
 .tally { font-variant-numeric: tabular-nums }

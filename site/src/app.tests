@@ -1,6 +1,7 @@
 import test_tabs { BrowserTab, becomes_true, css, wait }
-import ./player { bin_x, color_at, is_amber, open_game, watch_beads }
+import ./player { bin_x, color_at, draw, is_amber, open_game, painted_beads, watch_beads }
 import ./rules/board { boards_for_show }
+import ./rules/samples { pile_at }
 
 with test_tabs
 
@@ -47,4 +48,23 @@ test "no bead falls while the tab is hidden" {
   tab.show()
   wait(500ms)
   expect tab.texts(css(".tally")) == ["0 of 100 beads"]
+}
+
+// The first heap of show 1 is 2 8 15 22 19 16 8 8 2 from bin 3, and this sketch is 4 8 12 16 20 16
+// 12 8 4. Their running totals differ by 2 2 1 7 6 6 2 2, which makes 28.
+test "the curtain lifts, and the hops are counted as they turn the sketch into the heap" {
+  set_time_limit(120s)
+  tab = open_game("/?show=1")
+  watch_beads(tab)
+  draw(tab, [(2, 0), (7, 85), (12, 0)])
+  tab.click("Lift the curtain")
+  expect tab.texts(css(".score")) == ["0 hops"]
+
+  // It's too late to draw now.
+  draw(tab, [(0, 300), (16, 300)])
+  tab.press("up")
+  expect becomes_true(10s, () => tab.texts(css(".score")) == ["28 hops"])
+  expect becomes_true(2s, () => not tab.is_visible("Skip ahead"))
+  expect tab.texts(css(".score")) == ["28 hops"]
+  expect painted_beads(tab, is_amber) == pile_at(3, [2, 8, 15, 22, 19, 16, 8, 8, 2]).counts
 }

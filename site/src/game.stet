@@ -10,6 +10,7 @@ var show_number = router.query("show")?.to_int() else Random.below(1_000_000)
 pub var pace = Pace.steady
 pub var round = Round(boards_for_show(@show_number)[0])
 pub live phase = @round.phase
+pub live outcome = @round.verdict?.outcome
 pub live guess = @round.sketch().to_pile()
 
 // The bin that the arrow keys change, once they've been used.
@@ -25,6 +26,8 @@ pub fn extend_stroke(mark: Mark) {
 }
 
 pub fn finish_stroke() { @round.finish_stroke() }
+pub fn lift_curtain() { @round.lift_curtain() }
+pub fn skip_hops() { @round.skip_hops() }
 pub fn wipe() { @round.wipe() }
 
 // Moves the cursor sideways, and then changes the height of its bin. It starts in the middle.

@@ -10,6 +10,10 @@ pub view Panel() {
       :ready => <Ready/>
       :watching => <Watching/>
       :drawing => <Drawing/>
+      :lifting => <Lifting/>
+      :judged => if game.outcome is some(outcome) {
+        <h2 class="score">{outcome.score().with_noun("hop", "hops")}</h2>
+      }
     }
   </section>
 }
@@ -58,7 +62,12 @@ view Drawing() {
     "Only the shape matters. Large or small, your line is filled with exactly {bead_count} beads."
   </p>
   <div class="actions">
-    <button class="primary" disabled={game.guess is none} autofocus={game.guess is not none}>
+    <button
+      class="primary"
+      disabled={game.guess is none}
+      autofocus={game.guess is not none}
+      on.click={game.lift_curtain()}
+    >
       <Icon name={icons.theater}/>"Lift the curtain"
     </button>
     <button disabled={game.guess is none} on.click={game.wipe()}>
@@ -72,6 +81,21 @@ view Drawing() {
       <span class="wide-only">"No mouse? ← and → pick a bin, and ↑ and ↓ change its height."</span>
     }
   </p>
+}
+
+view Lifting() {
+  live hops = game.round.hops_made()
+
+  <h2 class="score">{@hops.with_noun("hop", "hops")}</h2>
+  <p>
+    <span class="yours">"Your spare beads"</span>" take the shortest way to the gaps in "
+    <span class="real">"the real heap"</span>". Each hop into the next bin counts as one."
+  </p>
+  <div class="actions">
+    <button autofocus on.click={game.skip_hops()}>
+      <Icon name={icons.fast_forward}/>"Skip ahead"
+    </button>
+  </div>
 }
 
 view PacePicker() {

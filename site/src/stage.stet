@@ -49,12 +49,8 @@ fn animate(canvas: HTMLCanvasElement) {
     scale = fit_to_screen(canvas)
     pen.set_transform(scale, 0, 0, scale, 0, 0)
     pen.clear_rect(0, 0, cabinet.width, cabinet.height)
-    scene.paint(
-      pen,
-      game.round,
-      game.cursor,
-      Window.matches_media("(prefers-reduced-motion: reduce)"),
-    )
+    is_calm = Window.matches_media("(prefers-reduced-motion: reduce)")
+    scene.paint(pen, game.round, scene.Options { cursor: game.cursor, is_calm })
     now = await Window.next_frame()
 
     // A hidden tab gets no frames, so the game waits for the player to come back.

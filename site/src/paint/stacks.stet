@@ -1,7 +1,8 @@
 // Beads at rest in the bins, and the counts below them.
 import browser
+import ../rules/pile { bin_count }
 import ./brush { Glass, Pen }
-import ./geometry { Point, bead_place, bead_radius, bin_x, bins }
+import ./geometry { Point, bead_place, bead_radius, bin_width, bin_x, bins }
 
 pub fn paint_beads(pen: Pen, counts: [Int], glass: Glass) {
   for bin, count in counts {
@@ -16,4 +17,34 @@ pub fn paint_counts(pen: Pen, counts: [Int], row: Int, glass: Glass) {
     at = Point { x: bin_x(bin), y: bins.bottom() + 15.0 + 20.0 * F64(row) }
     brush.figure(pen, count, at, 17, if count == 0 { "#ffffff38" } else { glass.body })
   }
+}
+
+pub fn paint_dividers(pen: Pen) {
+  pen.fill_style = "#d9ab551c"
+  for bin in 1..bin_count {
+    pen.fill_rect(bin_x(bin) - bin_width / 2.0 - 0.5, bins.top, 1, bins.height)
+  }
+}
+
+// The stepped outline that these beads would fill.
+pub fn paint_skyline(pen: Pen, counts: [Int], glass: Glass) {
+  brush.clipped(pen, bins, () => {
+    pen.begin_path()
+    pen.move_to(bins.left, bins.bottom() + 2.0)
+    for bin, count in counts {
+      y = if count == 0 {
+        bins.bottom() + 2.0
+      } else {
+        bead_place(bin, count - 1, count).y - bead_radius
+      }
+
+      pen.line_to(bin_x(bin) - bin_width / 2.0, y)
+      pen.line_to(bin_x(bin) + bin_width / 2.0, y)
+    }
+
+    pen.line_to(bins.right(), bins.bottom() + 2.0)
+    pen.fill_style = "{glass.body}1f"
+    pen.fill()
+    brush.stroke(pen, glass.body, 2.0)
+  })
 }

@@ -98,13 +98,14 @@ fn paint_sunburst(pen: Pen) {
   brush.ring(pen, center, 70.0, "#d9ab5588", 1.0)
 }
 
-// The medallion on the doors counts the beads down, and then asks the question.
-pub fn paint_medallion(pen: Pen, beads_left: Int) {
+// The medallion on the doors counts the beads down, asks the question, and counts the hops up.
+pub fn paint_counter(pen: Pen, count: Int, label: Str) {
   center = pegs.middle()
-  if beads_left == 0 {
-    brush.lettering(pen, "?", Point { x: center.x - 3.0, y: center.y + 4.0 }, 100, brass)
-  } else {
-    brush.lettering(pen, "{beads_left}", Point { ..center, y: center.y - 10.0 }, 62, brass)
-    brush.lettering(pen, "to fall", Point { ..center, y: center.y + 36.0 }, 22, brass)
-  }
+  brush.lettering(pen, "{count}", Point { ..center, y: center.y - 10.0 }, 56, brass)
+  brush.lettering(pen, label, Point { ..center, y: center.y + 36.0 }, 22, brass)
+}
+
+pub fn paint_question(pen: Pen) {
+  center = pegs.middle()
+  brush.lettering(pen, "?", Point { x: center.x - 3.0, y: center.y + 4.0 }, 100, brass)
 }

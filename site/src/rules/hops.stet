@@ -92,7 +92,7 @@ spec fn are_possible(counts: [Int], hops: [Hop]) -> Bool {
   are_possible(counts, earlier) and after_hops(counts, earlier)[last.from] > 0
 }
 
-spec fn turns_into(counts: [Int], hops: [Hop], truth: [Int]) -> Bool {
+pub spec fn turns_into(counts: [Int], hops: [Hop], truth: [Int]) -> Bool {
   require counts.size == bin_count
 
   are_possible(counts, hops) and after_hops(counts, hops) == truth

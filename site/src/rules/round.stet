@@ -1,9 +1,11 @@
 // The play of one board, from the first bead to the verdict. A step that's out of turn is ignored.
 import ./board { Board }
-import ./pile { Bin, bead_count }
+import ./dance { Dance }
+import ./outcome { Outcome }
+import ./pile { Bin, Pile, bead_count }
 import ./sketch { Mark, Sketch, full_height }
 
-pub type Phase = ready | watching | drawing
+pub type Phase = ready | watching | drawing | lifting | judged
 
 pub table Pace | label: Str | beads_a_second: F64 {
   slow         | "Slow"     | 2.5
@@ -14,9 +16,22 @@ pub table Pace | label: Str | beads_a_second: F64 {
 // A bead in the slot, and how far through it is, from 0 to 1.
 pub data Flash { bin: Bin, progress: F64 }
 
+// The seconds that pass before the first hop, and after the last one.
+pub const dance_start = 2.8
+const final_pause = 0.9
+
+pub data Verdict { outcome: Outcome, dance: Dance }
+
+fn Verdict.new(guess: Pile, board: Board) -> Verdict {
+  outcome = Outcome(guess, board)
+  Verdict { dance: Dance(guess, outcome.hops), outcome }
+}
+
 pub type Round {
   pub readonly board: Board,
   pub readonly phase: Phase = :ready,
+  // There is one from the moment that the curtain starts to rise.
+  pub readonly verdict: Verdict? = none,
   // How long this phase has lasted.
   pub readonly seconds: F64 = 0.0,
   // Bead n is in the slot from beat n to beat n + 1. The first beats give the eye time to settle.
@@ -37,6 +52,8 @@ pub fn Round.advance(edit self, seconds: F64, pace: Pace) {
     // However slow the frames are, every bead is in at least two of them.
     @beat += min(seconds * pace.beads_a_second, 0.5)
     if @beat >= F64(bead_count + 1) { @enter(:drawing) }
+  } else if @phase == :lifting and @verdict is some(verdict) {
+    if verdict.dance.is_over(@seconds - dance_start - final_pause) { @enter(:judged) }
   }
 }
 
@@ -76,4 +93,27 @@ pub fn Round.wipe(edit self) {
   if @phase != :drawing { return }
   @finished_strokes = Sketch()
   @stroke.clear()
+}
+
+pub fn Round.lift_curtain(edit self) {
+  // Once the heap has been seen, the guess can't be changed.
+  claim if old @phase != :drawing { identical(self, old self) }
+
+  if @phase != :drawing { return }
+  guess = @sketch().to_pile() else return
+  @verdict = Verdict(guess, @board)
+  @enter(:lifting)
+}
+
+pub fn Round.skip_hops(edit self) {
+  if @phase == :lifting { @enter(:judged) }
+}
+
+pub fn Round.hops_made(self) -> Int {
+  verdict = @verdict else return 0
+  if @phase == :judged {
+    verdict.outcome.score()
+  } else {
+    verdict.dance.hops_made(@seconds - dance_start)
+  }
 }

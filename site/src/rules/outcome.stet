@@ -1,0 +1,29 @@
+// A guess that has been marked. Every score and every piece of feedback on the page comes from one.
+import ./board { Board }
+import ./feedback { Feedback, judge, recent_count }
+import ./hops { Hop, fewest_hops, turns_into }
+import ./humps { has_two_humps }
+import ./pile { Bin, Pile, bead_count }
+
+pub type Outcome {
+  pub readonly guess: Pile,
+  pub readonly heap: Pile,
+  pub readonly recent: List<Bin>,
+  pub readonly hops: List<Hop>,
+  pub readonly feedback: Feedback,
+}
+  claim turns_into(@guess.counts, @hops, @heap.counts)
+  claim every other: List<Hop> {
+    if turns_into(@guess.counts, other, @heap.counts) { @hops.size <= other.size }
+  }
+  claim if @feedback.shape.is_missed_hump() { has_two_humps(@heap) }
+
+pub fn Outcome.new(take guess: Pile, board: Board) -> Outcome {
+  heap = board.heap()
+  recent = board.falls[bead_count - recent_count..].map(fall => fall.bin)
+  hops = fewest_hops(guess, heap)
+  feedback = judge(guess, heap, recent)
+  Outcome { guess, heap, recent, hops, feedback }
+}
+
+pub fn Outcome.score(self) -> Int { @hops.size }
