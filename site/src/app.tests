@@ -60,6 +60,8 @@ test "the curtain lifts, and the hops are counted as they turn the sketch into t
   tab.click("Lift the curtain")
   expect tab.texts(css(".score")) == ["0 hops"]
 
+  expect not shows_ramp(tab)
+
   // It's too late to draw now.
   draw(tab, [(0, 300), (16, 300)])
   tab.press("up")
@@ -67,4 +69,12 @@ test "the curtain lifts, and the hops are counted as they turn the sketch into t
   expect becomes_true(2s, () => not tab.is_visible("Skip ahead"))
   expect tab.texts(css(".score")) == ["28 hops"]
   expect painted_beads(tab, is_amber) == pile_at(3, [2, 8, 15, 22, 19, 16, 8, 8, 2]).counts
+  wait(2s)
+  expect shows_ramp(tab)
+}
+
+// This board's one ramp runs from bin 9 to bin 7, just below the hopper.
+fn shows_ramp(tab: BrowserTab) -> Bool {
+  color = color_at(tab, 344, 127)
+  (color.r, color.g, color.b) == (127, 224, 200)
 }

@@ -5,6 +5,10 @@ import ../rules/sketch { Mark, full_height }
 pub data Point { x: F64, y: F64 }
 pub data Area { left: F64, top: F64, width: F64, height: F64 }
 
+pub fn Point.toward(self, other: Point, share: F64) -> Point {
+  Point { x: blend(@x, other.x, share), y: blend(@y, other.y, share) }
+}
+
 pub fn Area.right(self) -> F64 { @left + @width }
 pub fn Area.bottom(self) -> F64 { @top + @height }
 pub fn Area.middle(self) -> Point { Point { x: @left + @width / 2.0, y: @top + @height / 2.0 } }

@@ -6,8 +6,10 @@ import ./brush { Pen }
 import ./chalk
 import ./curtain
 import ./flash { paint_caption, paint_flash }
+import ./geometry { ease }
 import ./unveiling
 import ./woodwork
+import ./works
 
 // With `is_calm`, nothing moves that the game doesn't need.
 pub data Options { cursor: Bin?, is_calm: Bool }
@@ -19,7 +21,7 @@ pub fn paint(pen: Pen, round: Round, options: Options) {
   woodwork.paint_lamps(pen, if is_festive { 3.0 * round.seconds } else { 0.0 })
   woodwork.paint_hopper(pen, bead_count - round.beads_seen())
   if round.verdict is some(verdict) {
-    paint_open(pen, round, verdict)
+    paint_open(pen, round, verdict, options)
   } else {
     paint_covered(pen, round, options)
   }
@@ -40,16 +42,18 @@ fn paint_covered(pen: Pen, round: Round, options: Options) {
   if round.flash() is some(flash) { paint_flash(pen, flash) }
 }
 
-fn paint_open(pen: Pen, round: Round, verdict: Verdict) {
-  woodwork.paint_doors(pen, 0.0)
-  woodwork.paint_counter(
-    pen,
-    round.hops_made(),
-    if round.hops_made() == 1 { "hop" } else { "hops" },
-  )
+fn paint_open(pen: Pen, round: Round, verdict: Verdict, options: Options) {
   if round.phase == :lifting {
+    woodwork.paint_doors(pen, 0.0)
+    hops = round.hops_made()
+    woodwork.paint_counter(pen, hops, if hops == 1 { "hop" } else { "hops" })
     unveiling.paint(pen, verdict, round.seconds)
-  } else {
-    unveiling.paint_ending(pen, verdict)
+    return
   }
+
+  works.paint(pen, round.board)
+  if not options.is_calm { works.paint_replay(pen, round.board, round.seconds) }
+  unveiling.paint_ending(pen, verdict)
+  paint_caption(pen, round.board.rigging.title)
+  if not options.is_calm { woodwork.paint_doors(pen, ease(round.seconds, 0.0, 1.0)) }
 }

@@ -83,8 +83,6 @@ fn paint_traveler(pen: Pen, outcome: Outcome, journey: Journey, time: F64) {
 // A hop up or down a cliff needs a higher arc, to clear the edge.
 fn on_arc(from: Point, to: Point, share: F64) -> Point {
   height = 22.0 + 0.4 * (to.y - from.y).abs()
-  Point {
-    x: blend(from.x, to.x, share),
-    y: blend(from.y, to.y, share) - 4.0 * height * share * (1.0 - share),
-  }
+  straight = from.toward(to, share)
+  Point { ..straight, y: straight.y - 4.0 * height * share * (1.0 - share) }
 }

@@ -34,8 +34,12 @@ pub fn Pegboard.new(take ramps: List<Ramp>, edit rng: Rng) -> Pegboard {
   Pegboard { ramps, leans }
 }
 
+pub fn Pegboard.ramp_at(self, row: Int, column: Int) -> Ramp? {
+  @ramps.first_where(ramp => ramp.catches(row, column))
+}
+
 pub fn Pegboard.has_peg(self, row: Int, column: Int) -> Bool {
-  (row + column) % 2 == 0 and not @ramps.any(ramp => ramp.catches(row, column))
+  (row + column) % 2 == 0 and @ramp_at(row, column) is none
 }
 
 // How crooked a peg is, from -1 for one that favors the left to 1 for the right.
@@ -55,7 +59,7 @@ pub fn Pegboard.drop_bead(self, edit rng: Rng) -> Fall {
 }
 
 fn Pegboard.bounce(self, row: Int, column: Column, edit rng: Rng) -> Column {
-  if @ramps.first_where(ramp => ramp.catches(row, column)) is some(ramp) { return 2 * ramp.to }
+  if @ramp_at(row, column) is some(ramp) { return 2 * ramp.to }
   if column == 0 { return 1 }
   if column == last_column { return last_column - 1 }
   if rng.chance(0.5 + greatest_bias * @lean(row, column)) { column + 1 } else { column - 1 }
