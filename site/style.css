@@ -118,6 +118,9 @@ strong { color: var(--chalk) }
 .yours { color: var(--sky) }
 .real { color: var(--amber) }
 .panel .score { color: var(--chalk); font-size: 2.75rem; font-variant-numeric: lining-nums tabular-nums; line-height: 1 }
+.verdict { display: flex; flex-wrap: wrap; gap: 0 1rem; align-items: baseline }
+.verdict > * { margin: 0 }
+.rating { color: var(--amber); font: italic 1.3rem var(--font-heading) }
 .hint { font-size: 0.875rem }
 .pace { display: flex; gap: 1rem; align-items: center; justify-content: space-between }
 .tally { font-variant-numeric: tabular-nums }

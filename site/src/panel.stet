@@ -1,6 +1,7 @@
 // The words and buttons beside the cabinet, for each phase of a round.
 import icons { Icon }
 import ./game
+import ./review { Review }
 import ./rules/pile { bead_count }
 import ./rules/round { Pace }
 
@@ -12,7 +13,7 @@ pub view Panel() {
       :drawing => <Drawing/>
       :lifting => <Lifting/>
       :judged => if game.outcome is some(outcome) {
-        <h2 class="score">{outcome.score().with_noun("hop", "hops")}</h2>
+        <Review outcome={outcome}/>
       }
     }
   </section>

@@ -43,3 +43,12 @@ pub fn painted_beads(tab: BrowserTab, is_bead: fn(TestColor) -> Bool) -> List<In
     count
   })
 }
+
+pub fn play_board(tab: BrowserTab, outline: [(Int, Int)]) {
+  watch_beads(tab)
+  draw(tab, outline)
+  tab.click("Lift the curtain")
+  wait(1s)
+  tab.click("Skip ahead")
+  wait(1s)
+}

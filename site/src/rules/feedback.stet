@@ -24,8 +24,10 @@ pub data Feedback { shape: Shape, outliers: Outliers, recency: Recency }
 
 pub fn Shape.is_missed_hump(self) -> Bool { self is :missed_hump(_, _) | :blurred_humps(_) }
 
+pub fn Shape.is_about_humps(self) -> Bool { @is_missed_hump() or self is :both_humps(_) }
+
 pub fn judge(guess: Pile, heap: Pile, recent: [Bin]) -> Feedback {
-  claim if result.shape.is_missed_hump() or result.shape is :both_humps(_) { has_two_humps(heap) }
+  claim if result.shape.is_about_humps() { has_two_humps(heap) }
 
   // However a hump is defined, nobody is blamed for missing one unless the heap clearly falls and
   // then rises again, and a perfect guess is blamed for nothing.

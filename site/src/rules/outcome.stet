@@ -16,7 +16,7 @@ pub type Outcome {
   claim every other: List<Hop> {
     if turns_into(@guess.counts, other, @heap.counts) { @hops.size <= other.size }
   }
-  claim if @feedback.shape.is_missed_hump() { has_two_humps(@heap) }
+  claim if @feedback.shape.is_about_humps() { has_two_humps(@heap) }
 
 pub fn Outcome.new(take guess: Pile, board: Board) -> Outcome {
   heap = board.heap()

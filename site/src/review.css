@@ -1,0 +1,17 @@
+.findings { display: grid; gap: 0.5rem }
+
+.finding {
+  display: grid;
+  grid-template-columns: auto 1fr;
+  gap: 0.1rem 0.65rem;
+  align-items: center;
+  padding: 0.65rem 0.8rem;
+  border: 1px solid var(--hairline);
+  border-radius: var(--radius);
+  background: #ffffff08;
+  color: #7fe0c8;
+  text-align: start;
+}
+
+.finding.fault { color: var(--coral) }
+.finding span { grid-column: 2; color: var(--mist); font-size: 0.875rem; line-height: 1.35 }

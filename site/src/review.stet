@@ -1,0 +1,27 @@
+// The score for a board, and what went right and wrong.
+import icons { Icon }
+import ./game
+import ./rules/findings { findings_for, rating }
+import ./rules/outcome { Outcome }
+
+pub view Review(outcome: Outcome) {
+  live rigging = game.round.board.rigging
+
+  <div class="verdict">
+    <h2 class="score">{outcome.score().with_noun("hop", "hops")}</h2>
+    <p class="rating">{rating(outcome.score())}</p>
+  </div>
+  <p>
+    "That's the fewest that turn "<span class="yours">"your sketch"</span>" into "
+    <span class="real">"the real heap"</span>". {@rigging.description}"
+  </p>
+  <div class="findings" role="group" aria-label="Feedback">
+    for finding in findings_for(outcome) {
+      <div class="finding" class.fault={finding.is_fault}>
+        <Icon name={if finding.is_fault { icons.circle_alert } else { icons.circle_check }}/>
+        <strong>{finding.title}</strong>" "
+        <span>{finding.detail}</span>
+      </div>
+    }
+  </div>
+}

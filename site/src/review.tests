@@ -1,0 +1,23 @@
+import test_tabs { css }
+import ./player { open_game, play_board }
+
+with test_tabs
+
+// The heap is 2 8 15 22 19 16 8 8 2 from bin 3, centered at 6.8. Its last ten beads are in bins
+// 6 6 6 5 9 7 4 6 5 8, centered at 6.2. The sketch has ten beads in each of bins 1 to 10.
+test "a flat sketch on the left is told what went wrong" {
+  set_time_limit(120s)
+  tab = open_game("/?show=1")
+  play_board(tab, [(1, 100), (10, 100)])
+  expect tab.texts(css(".verdict")) == ["134 hops A little hazy"]
+  expect tab.texts(css(".finding.fault strong")) == [
+    "You drew it too far left",
+    "Rare outliers loomed too large",
+    "The last ten may have loomed too large",
+  ]
+  expect tab.texts(css(".finding span")) == [
+    "Your center was 1.3 bins from the real one.",
+    "4 beads strayed to the thin edges, where you drew 30.",
+    "They fell 0.6 bins to the left on average, and your sketch leaned that way too.",
+  ]
+}

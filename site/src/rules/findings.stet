@@ -1,0 +1,108 @@
+// The feedback, in words.
+import ./feedback { Outliers, Recency, Shape, beads_on_fringes, drift }
+import ./humps { has_two_humps }
+import ./outcome { Outcome }
+
+pub type Topic = shape | outliers | recency
+
+pub data Finding { key topic: Topic, title: Text, detail: Text, is_fault: Bool }
+
+pub fn findings_for(outcome: Outcome) -> List<Finding> {
+  [shape_finding(outcome), outlier_finding(outcome), recency_finding(outcome)]
+}
+
+pub table rating(score: Int) -> Str {
+  0        => "Perfect"
+  1..=25   => "Uncanny"
+  26..=50  => "Sharp-eyed"
+  51..=90  => "A good likeness"
+  91..=160 => "A little hazy"
+  else     => "The beads fooled you"
+}
+
+fn shape_finding(outcome: Outcome) -> Finding {
+  claim if result.title.contains("hump") { has_two_humps(outcome.heap) }
+
+  shape = outcome.feedback.shape
+  is_fault = shape is not :exact | :close | :both_humps(_)
+  Finding { topic: :shape, title: shape_title(shape), detail: shape_detail(outcome), is_fault }
+}
+
+table shape_title(shape: Shape) -> Str {
+  :exact             => "Bead for bead"
+  :close             => "You caught the broad shape"
+  :missed_hump(_, _) => "You missed a second hump"
+  :blurred_humps(_)  => "You blurred two humps into one"
+  :both_humps(_)     => "You caught both humps"
+  :false_valley(_)   => "You dug too deep a valley"
+  :shifted(:left)    => "You drew it too far left"
+  :shifted(:right)   => "You drew it too far right"
+  :too_wide          => "You drew it too wide"
+  :too_narrow        => "You drew it too narrow"
+}
+
+fn shape_detail(outcome: Outcome) -> Text {
+  (guess, heap) = (outcome.guess, outcome.heap)
+  match outcome.feedback.shape {
+    :exact => "Every bin was exactly right."
+    :close => "Its center and its width were both about right."
+    :missed_hump(side, bins) => "{heap.beads_in(bins)} beads piled up on the {side.name}, where you drew {guess.beads_in(bins)}."
+    :blurred_humps(bins) | :both_humps(bins) | :false_valley(bins) =>
+      "{beads(heap.beads_in(bins))} fell in the valley, where you drew {guess.beads_in(bins)}."
+    :shifted(_) => "Your center was {in_bins(guess.center() - heap.center())} from the real one."
+    :too_wide | :too_narrow => "Your average bead was {in_bins(guess.spread())} from its center, against {in_bins(heap.spread())} in the heap."
+  }
+}
+
+fn outlier_finding(outcome: Outcome) -> Finding {
+  outliers = outcome.feedback.outliers
+  fell = beads_on_fringes(outcome.heap, outcome.heap)
+  drawn = beads_on_fringes(outcome.guess, outcome.heap)
+  detail: Text = if outliers == :absent {
+    "This heap has no thin edges."
+  } else {
+    "{beads(fell)} strayed to the thin edges, where you drew {drawn}."
+  }
+
+  Finding {
+    topic: :outliers,
+    title: outlier_title(outliers),
+    detail,
+    is_fault: outliers is :inflated | :forgotten,
+  }
+}
+
+table outlier_title(outliers: Outliers) -> Str {
+  :absent    => "There were no outliers"
+  :inflated  => "Rare outliers loomed too large"
+  :forgotten => "The outliers slipped your mind"
+  :fair      => "You kept the outliers in proportion"
+}
+
+fn recency_finding(outcome: Outcome) -> Finding {
+  recency = outcome.feedback.recency
+  distance = in_bins(drift(outcome.heap, outcome.recent))
+  detail: Text = match recency {
+    :typical => "They had about the same center as the whole heap."
+    :followed(side) =>
+      "They fell {distance} to the {side.name} on average, and your sketch leaned that way too."
+    :resisted(side) =>
+      "They fell {distance} to the {side.name} on average, but you didn't chase them."
+  }
+
+  Finding {
+    topic: :recency,
+    title: recency_title(recency),
+    detail,
+    is_fault: recency is :followed(_),
+  }
+}
+
+table recency_title(recency: Recency) -> Str {
+  :typical     => "The last ten beads leaned neither way"
+  :followed(_) => "The last ten may have loomed too large"
+  :resisted(_) => "The last ten beads didn't sway you"
+}
+
+fn beads(count: Int) -> Text { count.with_noun("bead", "beads") }
+fn in_bins(hundredths: Int) -> Text { "{(F64(hundredths.abs()) / 100.0).to_fixed(1)} bins" }

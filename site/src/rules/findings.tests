@@ -1,0 +1,28 @@
+import ./board { boards_for_show }
+import ./humps { find_humps }
+import ./pile { Bin, Pile }
+import ./samples { pile_at, pile_from }
+
+// The third heap of show 1 is 1 6 13 4 8 0 4 7 9 25 16 4 3, from bin 2. Its center is at 8.86.
+fn shape_words(guess: Pile) -> Text {
+  finding = shape_finding(Outcome(guess, boards_for_show(1)[2]))
+  "{finding.title}. {finding.detail}"
+}
+
+test "a finding about the shape gives its evidence" {
+  expect shape_words(pile_at(10, [30, 40, 30]))
+    == "You missed a second hump. 32 beads piled up on the left, where you drew 0."
+  expect shape_words(pile_at(4, [10; 10]))
+    == "You blurred two humps into one. 4 beads fell in the valley, where you drew 20."
+  expect shape_words(pile_at(0, [50, 0, 0, 0, 0, 0, 0, 0, 0, 50]))
+    == "You drew it too far left. Your center was 4.4 bins from the real one."
+}
+
+test "no word is said about humps unless the heap has two" (number: u16, bins: List<Bin>) {
+  for board in boards_for_show(number) {
+    if find_humps(board.heap()) is not none { continue }
+    for finding in findings_for(Outcome(pile_from(bins), board)) {
+      expect not finding.title.contains("hump") and not finding.detail.contains("hump")
+    }
+  }
+}
