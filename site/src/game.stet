@@ -1,6 +1,7 @@
 // The state of the game, and the things that a player can do to it.
 import router
 import ./rules/board { boards_for_show }
+import ./rules/findings { Topic }
 import ./rules/pile { Bin, bin_count }
 import ./rules/round { Pace, Round }
 import ./rules/sketch { Mark }
@@ -16,6 +17,10 @@ pub live guess = @round.sketch().to_pile()
 // The bin that the arrow keys change, once they've been used.
 pub var cursor: Bin? = none
 
+// The finding whose evidence is marked on the canvas.
+pub var topic = Topic.shape
+
+pub fn choose_topic(choice: Topic) { @topic = choice }
 pub fn choose_pace(choice: Pace) { @pace = choice }
 pub fn release_beads() { @round.release_beads() }
 pub fn advance(seconds: F64) { @round.advance(seconds, @pace) }

@@ -17,6 +17,7 @@ pub fn color_at(tab: BrowserTab, x: Int, y: Int) -> TestColor {
 pub fn bin_x(bin: Int) -> Int { 52 + 36 * bin }
 
 pub fn is_amber(color: TestColor) -> Bool { (color.r, color.g, color.b) == (255, 194, 71) }
+pub fn is_coral(color: TestColor) -> Bool { (color.r, color.g, color.b) == (255, 122, 107) }
 pub fn is_blue(color: TestColor) -> Bool { (color.r, color.g, color.b) == (111, 216, 255) }
 
 pub fn watch_beads(tab: BrowserTab) {

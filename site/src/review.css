@@ -13,5 +13,7 @@
   text-align: start;
 }
 
+.finding:hover { background: #ffffff14 }
+.finding[aria-pressed="true"] { border-color: currentColor; background: #ffffff14 }
 .finding.fault { color: var(--coral) }
 .finding span { grid-column: 2; color: var(--mist); font-size: 0.875rem; line-height: 1.35 }

@@ -17,11 +17,20 @@ pub view Review(outcome: Outcome) {
   </p>
   <div class="findings" role="group" aria-label="Feedback">
     for finding in findings_for(outcome) {
-      <div class="finding" class.fault={finding.is_fault}>
+      <button
+        class="finding plain"
+        class.fault={finding.is_fault}
+        aria-pressed={finding.topic == game.topic}
+        on.click={
+          game.choose_topic(finding.topic)
+          Window.scroll_into_view("stage")
+        }
+      >
         <Icon name={if finding.is_fault { icons.circle_alert } else { icons.circle_check }}/>
         <strong>{finding.title}</strong>" "
         <span>{finding.detail}</span>
-      </div>
+      </button>
     }
+    <p class="hint">"Pick one to see it marked on the heap."</p>
   </div>
 }

@@ -1,5 +1,5 @@
-import test_tabs { css }
-import ./player { open_game, play_board }
+import test_tabs { css, wait }
+import ./player { bin_x, color_at, is_amber, is_coral, open_game, play_board }
 
 with test_tabs
 
@@ -20,4 +20,13 @@ test "a flat sketch on the left is told what went wrong" {
     "4 beads strayed to the thin edges, where you drew 30.",
     "They fell 0.6 bins to the left on average, and your sketch leaned that way too.",
   ]
+
+  // One of these beads is on the floor of bin 11, and the other is on top of bin 6.
+  expect is_amber(color_at(tab, bin_x(11) - 7, 782)) and is_amber(color_at(tab, bin_x(6) + 7, 614))
+  tab.click(css(".finding", showing: "outliers"))
+  wait(500ms)
+  expect is_coral(color_at(tab, bin_x(11) - 7, 782)) and is_amber(color_at(tab, bin_x(6) + 7, 614))
+  tab.click(css(".finding", showing: "last ten"))
+  wait(500ms)
+  expect is_amber(color_at(tab, bin_x(11) - 7, 782)) and is_coral(color_at(tab, bin_x(6) + 7, 614))
 }

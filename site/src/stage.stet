@@ -50,7 +50,7 @@ fn animate(canvas: HTMLCanvasElement) {
     pen.set_transform(scale, 0, 0, scale, 0, 0)
     pen.clear_rect(0, 0, cabinet.width, cabinet.height)
     is_calm = Window.matches_media("(prefers-reduced-motion: reduce)")
-    scene.paint(pen, game.round, scene.Options { cursor: game.cursor, is_calm })
+    scene.paint(pen, game.round, scene.Options { cursor: game.cursor, topic: game.topic, is_calm })
     now = await Window.next_frame()
 
     // A hidden tab gets no frames, so the game waits for the player to come back.

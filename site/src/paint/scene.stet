@@ -1,5 +1,6 @@
 // Paints the whole cabinet, from the back to the front.
 import browser
+import ../rules/findings { Topic }
 import ../rules/pile { Bin, bead_count }
 import ../rules/round { Round, Verdict }
 import ./brush { Pen }
@@ -7,12 +8,13 @@ import ./chalk
 import ./curtain
 import ./flash { paint_caption, paint_flash }
 import ./geometry { ease }
+import ./spotlight
 import ./unveiling
 import ./woodwork
 import ./works
 
 // With `is_calm`, nothing moves that the game doesn't need.
-pub data Options { cursor: Bin?, is_calm: Bool }
+pub data Options { cursor: Bin?, topic: Topic, is_calm: Bool }
 
 pub fn paint(pen: Pen, round: Round, options: Options) {
   // The lamps hold still while the player has to concentrate.
@@ -54,6 +56,7 @@ fn paint_open(pen: Pen, round: Round, verdict: Verdict, options: Options) {
   works.paint(pen, round.board)
   if not options.is_calm { works.paint_replay(pen, round.board, round.seconds) }
   unveiling.paint_ending(pen, verdict)
+  spotlight.paint(pen, options.topic, round.board, verdict.outcome)
   paint_caption(pen, round.board.rigging.title)
   if not options.is_calm { woodwork.paint_doors(pen, ease(round.seconds, 0.0, 1.0)) }
 }
