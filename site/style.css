@@ -37,6 +37,7 @@ main {
 }
 
 main > header { grid-area: header }
+main > footer { grid-area: footer }
 
 canvas {
   grid-area: stage;

@@ -1,5 +1,6 @@
 import site
 import ./keys
+import ./lineup { Lineup }
 import ./panel { Panel }
 import ./stage { Stage }
 
@@ -10,5 +11,6 @@ view Page() {
     <header><h1><small>"Draw the "</small>"Hidden Heap"</h1></header>
     <Stage/>
     <Panel/>
+    <footer><Lineup/></footer>
   </main>
 }

@@ -1,5 +1,6 @@
 // The words and buttons beside the cabinet, for each phase of a round.
 import icons { Icon }
+import ./finale { Finale }
 import ./game
 import ./review { Review }
 import ./rules/pile { bead_count }
@@ -12,14 +13,15 @@ pub view Panel() {
       :watching => <Watching/>
       :drawing => <Drawing/>
       :lifting => <Lifting/>
-      :judged => if game.outcome is some(outcome) {
+      :judged if game.is_finale => <Finale/>
+      :judged => if game.show.outcomes.get(game.position) is some(outcome) {
         <Review outcome={outcome}/>
       }
     }
   </section>
 }
 
-view Ready() {
+view Introduction() {
   <h2>"Can you picture a pile that you never saw?"</h2>
   <ol class="steps">
     <li>
@@ -34,8 +36,26 @@ view Ready() {
       " Your beads hop from bin to bin until they match. The fewer hops, the better."
     </li>
   </ol>
+}
+
+view Ready() {
+  if game.position == 0 {
+    <Introduction/>
+  } else {
+    <h2>"Board {game.position + 1} of {game.show.boards.size}"</h2>
+    <p>
+      "The ramps have been moved, so forget the last heap. This one could be lopsided, narrow or split in two."
+    </p>
+  }
   <div class="actions">
-    <button class="primary" autofocus on.click={game.release_beads()}>
+    <button
+      class="primary"
+      autofocus
+      on.click={
+        game.release_beads()
+        Window.scroll_into_view("stage")
+      }
+    >
       <Icon name={icons.play}/>"Drop the beads"
     </button>
   </div>

@@ -5,7 +5,7 @@ import ./rules/findings { findings_for, rating }
 import ./rules/outcome { Outcome }
 
 pub view Review(outcome: Outcome) {
-  live rigging = game.round.board.rigging
+  live rigging = game.show.boards[game.position].rigging
 
   <div class="verdict">
     <h2 class="score">{outcome.score().with_noun("hop", "hops")}</h2>
@@ -32,5 +32,11 @@ pub view Review(outcome: Outcome) {
       </button>
     }
     <p class="hint">"Pick one to see it marked on the heap."</p>
+  </div>
+  <div class="actions">
+    <button class="primary" autofocus on.click={game.go_on()}>
+      if game.show.is_complete() { "See your total" } else { "Next board" }
+      <Icon name={icons.arrow_right}/>
+    </button>
   </div>
 }

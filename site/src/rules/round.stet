@@ -16,6 +16,8 @@ pub table Pace | label: Str | beads_a_second: F64 {
 // A bead in the slot, and how far through it is, from 0 to 1.
 pub data Flash { bin: Bin, progress: F64 }
 
+const last_beat = F64(bead_count + 1)
+
 // The seconds that pass before the first hop, and after the last one.
 pub const dance_start = 2.8
 const final_pause = 0.9
@@ -42,6 +44,10 @@ pub type Round {
 
 pub fn Round.new(take board: Board) -> Round { Round { board } }
 
+pub fn Round.finished(take board: Board, guess: Pile) -> Round {
+  Round { verdict: Verdict(guess, board), board, phase: :judged, beat: last_beat }
+}
+
 pub fn Round.release_beads(edit self) {
   if @phase == :ready { @enter(:watching) }
 }
@@ -51,7 +57,7 @@ pub fn Round.advance(edit self, seconds: F64, pace: Pace) {
   if @phase == :watching {
     // However slow the frames are, every bead is in at least two of them.
     @beat += min(seconds * pace.beads_a_second, 0.5)
-    if @beat >= F64(bead_count + 1) { @enter(:drawing) }
+    if @beat >= last_beat { @enter(:drawing) }
   } else if @phase == :lifting and @verdict is some(verdict) {
     if verdict.dance.is_over(@seconds - dance_start - final_pause) { @enter(:judged) }
   }
