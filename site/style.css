@@ -122,6 +122,7 @@ strong { color: var(--chalk) }
 .verdict { display: flex; flex-wrap: wrap; gap: 0 1rem; align-items: baseline }
 .verdict > * { margin: 0 }
 .rating { color: var(--amber); font: italic 1.3rem var(--font-heading) }
+.challenge { padding: 0.5rem 0.8rem; border-radius: var(--radius); background: #ffc2471c; color: var(--amber) }
 .hint { font-size: 0.875rem }
 .pace { display: flex; gap: 1rem; align-items: center; justify-content: space-between }
 .tally { font-variant-numeric: tabular-nums }

@@ -1,4 +1,5 @@
 import site
+import widgets/toasts
 import ./keys
 import ./lineup { Lineup }
 import ./panel { Panel }
@@ -12,5 +13,6 @@ view Page() {
     <Stage/>
     <Panel/>
     <footer><Lineup/></footer>
+    <toasts.ToastList/>
   </main>
 }

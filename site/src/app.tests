@@ -78,3 +78,17 @@ fn shows_ramp(tab: BrowserTab) -> Bool {
   color = color_at(tab, 344, 127)
   (color.r, color.g, color.b) == (127, 224, 200)
 }
+
+test "the pace sets how fast the beads fall, and is remembered" {
+  set_time_limit(120s)
+  tab = open_game("/?show=1")
+  tab.click("Quick")
+  tab.reload()
+  tab.set_frame_rate(20)
+  wait(1s)
+  tab.click("Drop the beads")
+
+  // That's 17.5 beats at seven a second, and the first bead comes on the third.
+  wait(2.5s)
+  expect tab.texts(css(".tally")) == ["15 of 100 beads"]
+}

@@ -1,5 +1,8 @@
-import test_tabs { css, wait }
+import json
+import test_tabs { BrowserTab, css, wait }
 import ./player { open_game, play_board }
+import ./rules/pile { Pile }
+import ./rules/samples { pile_at }
 
 with test_tabs
 
@@ -20,7 +23,47 @@ test "the same bell is drawn for all five boards, and the scores are added up" {
     "You missed a second hump 2 of 2",
   ]
 
+  tab.reload()
+  expect tab.texts(css(".score")) == ["899 hops"]
+  expect tab.has_text(css(".summary"), "It's your best yet.")
+
   tab.click("Five new boards")
   expect tab.is_visible("Drop the beads") and tab.address() == "/"
+  tab.reload()
   expect tab.texts(css("nav button")) == ["1", "2", "3", "4", "5"]
+}
+
+fn bell() -> Pile { pile_at(3, [4, 8, 12, 16, 20, 16, 12, 8, 4]) }
+
+fn resume_with(guesses: List<List<u8>>, address: Str) -> BrowserTab {
+  tab = open_game("/")
+  tab.store(:session, "progress", json.fill(`{"show": 1, "guesses": ?}`, guesses))
+  tab.visit(address)
+  tab
+}
+
+test "a challenge is settled at the end, and can be passed on" {
+  tab = resume_with(List.filled(5, bell().to_bytes()), "/?show=1&beat=900")
+  expect tab.is_visible("You beat your friend's 900.")
+  tab.visit("/?show=1&beat=899")
+  expect tab.is_visible("You tied with your friend.")
+  tab.store(:local, "player", `{"best_total": 300}`)
+  tab.visit("/?show=1&beat=898")
+  expect tab.is_visible("Your friend wins, with 898.")
+  expect tab.has_text(css(".summary"), "Your best is 300.")
+  tab.click("Challenge a friend")
+  expect (tab.copied() else "").ends_with("/?show=1&beat=899")
+}
+
+test "a link to another show starts from its first board" {
+  tab = resume_with([bell().to_bytes()], "/")
+  expect tab.is_visible("Board 2 of 5")
+  tab.visit("/?show=2&beat=250")
+  expect tab.is_visible("A friend took 250 hops over these five boards. Can you beat that?")
+  expect tab.is_disabled("Board 1, not played")
+}
+
+test "a damaged guess or a garbled link is ignored" {
+  tab = resume_with([bell().to_bytes(), List.filled(17, u8(6))], "/?show=x&beat=-4")
+  expect tab.is_visible("Board 2 of 5") and tab.count(css(".challenge")) == 0
 }

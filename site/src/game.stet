@@ -1,18 +1,17 @@
 // The state of the game, and the things that a player can do to it.
 import router
+import ./memory
 import ./rules/findings { Topic }
 import ./rules/pile { Bin, bin_count }
-import ./rules/round { Pace, Round }
 import ./rules/show { Show }
 import ./rules/sketch { Mark }
 
-pub var show = Show(router.query("show")?.to_int() else fresh_number())
+pub var show = memory.recall_show(router.query("show")?.to_int()) else Show(fresh_number())
 
 // Which of the show's boards is in the cabinet.
-pub var position = 0
+pub var position = min(@show.outcomes.size, @show.boards.size - 1)
 pub var round = @show.round_at(@position)
-pub var is_finale = false
-pub var pace = Pace.steady
+pub var is_finale = @show.is_complete()
 
 // The bin that the arrow keys change, once they've been used.
 pub var cursor: Bin? = none
@@ -23,11 +22,13 @@ pub var topic = Topic.shape
 pub live phase = @round.phase
 pub live guess = @round.sketch().to_pile()
 
+// The total of the friend whose link opened this show.
+pub live rival_total = router.query("beat")?.parse_digits(10)
+
 fn fresh_number() -> Int { Random.below(1_000_000) }
 
 pub fn choose_topic(choice: Topic) { @topic = choice }
-pub fn choose_pace(choice: Pace) { @pace = choice }
-pub fn advance(seconds: F64) { @round.advance(seconds, @pace) }
+pub fn advance(seconds: F64) { @round.advance(seconds, memory.pace) }
 
 // One step's button often appears where the last one was, so a double click would take both steps.
 fn accept_press() -> Bool {
@@ -50,6 +51,9 @@ pub fn lift_curtain() {
   if @phase != :drawing or not accept_press() { return }
   @show.add_guess(@guess else return)
   @round.lift_curtain()
+
+  // The guess is kept at once, so that a reload can't take it back.
+  memory.keep_show(@show)
 }
 
 pub fn skip_hops() {
@@ -64,6 +68,7 @@ pub fn go_on() {
 pub fn start_new_show() {
   if not accept_press() { return }
   @show = Show(fresh_number())
+  memory.keep_show(@show)
   bring_on(0)
   router.replace("/")
 }

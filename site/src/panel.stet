@@ -2,6 +2,7 @@
 import icons { Icon }
 import ./finale { Finale }
 import ./game
+import ./memory
 import ./review { Review }
 import ./rules/pile { bead_count }
 import ./rules/round { Pace }
@@ -39,6 +40,11 @@ view Introduction() {
 }
 
 view Ready() {
+  if game.rival_total is some(total) {
+    <p class="challenge">
+      "A friend took {total.with_noun("hop", "hops")} over these five boards. Can you beat that?"
+    </p>
+  }
   if game.position == 0 {
     <Introduction/>
   } else {
@@ -124,7 +130,7 @@ view PacePicker() {
     "Pace"
     <div class="segmented" role="group" aria-label="Pace">
       for pace in Pace.all {
-        <button aria-pressed={pace == game.pace} on.click={game.choose_pace(pace)}>
+        <button aria-pressed={pace == memory.pace} on.click={memory.choose_pace(pace)}>
           {pace.label}
         </button>
       }

@@ -33,6 +33,14 @@ pub fn Pile.from_landings(landings: [Bin]) -> Pile {
   Pile { counts }
 }
 
+// Reads a pile that was saved with a byte for each bin, and may have been tampered with since.
+pub fn Pile.from_bytes(bytes: [u8]) -> Pile? {
+  counts = bytes.map(byte => Int(byte))
+  if counts.size == bin_count and counts.sum() == bead_count { Pile { counts } } else { none }
+}
+
+pub fn Pile.to_bytes(self) -> List<u8> { @counts.map(count => u8(count)) }
+
 pub fn Pile.beads_in(self, stretch: Stretch) -> Int { @counts[stretch.start..stretch.end].sum() }
 
 // Where the pile would balance, in hundredths of a bin from the middle of the first one.

@@ -1,0 +1,41 @@
+// What the browser keeps between visits.
+import json { Json }
+import storage
+import ./rules/pile { Pile }
+import ./rules/round { Pace }
+import ./rules/show { Show }
+
+data Player is Json { pace: Text = "steady", best_total: Int? = none }
+data Progress is Json { show: Int? = none, guesses: List<List<u8>> = [] }
+
+live player = storage.slot("player", Player {}, shows_notice: false)
+
+// Each tab has a show of its own, so opening a friend's link doesn't disturb one that's under way.
+live progress = storage.slot("progress", Progress {}, area: :session, shows_notice: false)
+
+pub live pace = Pace.from_name(@player.value.pace) else Pace.steady
+pub live best_total = @player.value.best_total
+
+pub fn choose_pace(choice: Pace) { @player.change(it => it.pace = choice.name) }
+
+// The show that a link asks for, or else the one that this tab was playing, with its guesses so
+// far.
+pub fn recall_show(wanted: Int?) -> Show? {
+  saved = @progress.value
+  var show = Show(wanted else try saved.show)
+  if saved.show != show.number { return show }
+  for counts in saved.guesses {
+    guess = Pile.from_bytes(counts) else break
+    show.add_guess(guess)
+  }
+
+  show
+}
+
+pub fn keep_show(show: Show) {
+  guesses = show.outcomes.map(outcome => outcome.guess.to_bytes())
+  @progress.set(Progress { show: show.number, guesses })
+  if not show.is_complete() { return }
+  total = show.total()
+  @player.change(it => it.best_total = min(total, it.best_total else total))
+}
