@@ -36,7 +36,7 @@ main {
   padding: 1rem;
 }
 
-main > header { grid-area: header }
+main > header { grid-area: header; display: flex; align-items: center }
 main > footer { grid-area: footer }
 
 canvas {
@@ -54,6 +54,7 @@ canvas {
 canvas.drawing { cursor: crosshair; touch-action: none }
 
 h1 {
+  margin: 0 auto 0 0;
   color: var(--amber);
   font-size: 2.6rem;
   font-weight: 400;

@@ -1,7 +1,9 @@
 import site
 import widgets/toasts
+import widgets/tooltips
 import ./keys
 import ./lineup { Lineup }
+import ./masthead { Masthead }
 import ./panel { Panel }
 import ./stage { Stage }
 
@@ -9,10 +11,11 @@ const config = site.Config { base: "./" }
 
 view Page() {
   <main on.keydown={keys.press(event)}>
-    <header><h1><small>"Draw the "</small>"Hidden Heap"</h1></header>
+    <Masthead/>
     <Stage/>
     <Panel/>
     <footer><Lineup/></footer>
     <toasts.ToastList/>
+    <tooltips.Tooltips/>
   </main>
 }

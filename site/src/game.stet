@@ -5,6 +5,7 @@ import ./rules/findings { Topic }
 import ./rules/pile { Bin, bin_count }
 import ./rules/show { Show }
 import ./rules/sketch { Mark }
+import ./sound
 
 pub var show = memory.recall_show(router.query("show")?.to_int()) else Show(fresh_number())
 
@@ -28,7 +29,13 @@ pub live rival_total = router.query("beat")?.parse_digits(10)
 fn fresh_number() -> Int { Random.below(1_000_000) }
 
 pub fn choose_topic(choice: Topic) { @topic = choice }
-pub fn advance(seconds: F64) { @round.advance(seconds, memory.pace) }
+
+pub fn advance(seconds: F64) {
+  (beads, hops) = (@round.beads_seen(), @round.hops_made())
+  @round.advance(seconds, memory.pace)
+  if @round.beads_seen() > beads and @round.flash() is some(flash) { sound.play_bead(flash.bin) }
+  if @round.hops_made() > hops { sound.play_hop() }
+}
 
 // One step's button often appears where the last one was, so a double click would take both steps.
 fn accept_press() -> Bool {
@@ -44,6 +51,7 @@ action settle() {
 }
 
 pub fn release_beads() {
+  sound.wake()
   if accept_press() { @round.release_beads() }
 }
 
@@ -51,6 +59,7 @@ pub fn lift_curtain() {
   if @phase != :drawing or not accept_press() { return }
   @show.add_guess(@guess else return)
   @round.lift_curtain()
+  sound.play_flourish()
 
   // The guess is kept at once, so that a reload can't take it back.
   memory.keep_show(@show)

@@ -5,7 +5,7 @@ import ./rules/pile { Pile }
 import ./rules/round { Pace }
 import ./rules/show { Show }
 
-data Player is Json { pace: Text = "steady", best_total: Int? = none }
+data Player is Json { pace: Text = "steady", is_muted: Bool = false, best_total: Int? = none }
 data Progress is Json { show: Int? = none, guesses: List<List<u8>> = [] }
 
 live player = storage.slot("player", Player {}, shows_notice: false)
@@ -14,8 +14,10 @@ live player = storage.slot("player", Player {}, shows_notice: false)
 live progress = storage.slot("progress", Progress {}, area: :session, shows_notice: false)
 
 pub live pace = Pace.from_name(@player.value.pace) else Pace.steady
+pub live is_muted = @player.value.is_muted
 pub live best_total = @player.value.best_total
 
+pub fn toggle_sound() { @player.change(it => it.is_muted = not it.is_muted) }
 pub fn choose_pace(choice: Pace) { @player.change(it => it.pace = choice.name) }
 
 // The show that a link asks for, or else the one that this tab was playing, with its guesses so
