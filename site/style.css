@@ -81,7 +81,7 @@ h1, h2 { letter-spacing: 0 }
 
 .panel > * { margin: 0 }
 
-.panel h2 {
+h2 {
   color: var(--chalk);
   font-family: var(--font-heading);
   font-size: 1.7rem;
@@ -129,6 +129,9 @@ strong { color: var(--chalk) }
 .tally { font-variant-numeric: tabular-nums }
 .tally progress { width: 100% }
 
+.help { display: grid; gap: 0.9rem; color: var(--mist) }
+.help > * { margin: 0 }
+
 @media (width < 44rem) and (orientation: portrait), (width < 34rem) {
   main {
     grid-template: "header" auto "stage" auto "panel" 1fr "footer" auto / minmax(0, 34rem);
@@ -142,7 +145,7 @@ strong { color: var(--chalk) }
   /* The buttons come first, so that they're in reach without scrolling the cabinet away. */
   .actions { order: -1 }
 
-  .panel h2 { font-size: 1.4rem }
+  h2 { font-size: 1.4rem }
   h1 { font-size: 1.5rem }
   h1 small { font-size: 0.6em }
 }

@@ -1,6 +1,8 @@
 import site
 import widgets/toasts
 import widgets/tooltips
+import ./game
+import ./help { Help }
 import ./keys
 import ./lineup { Lineup }
 import ./masthead { Masthead }
@@ -15,6 +17,7 @@ view Page() {
     <Stage/>
     <Panel/>
     <footer><Lineup/></footer>
+    if game.is_paused { <Help/> }
     <toasts.ToastList/>
     <tooltips.Tooltips/>
   </main>

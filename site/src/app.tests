@@ -69,6 +69,9 @@ test "the curtain lifts, and the hops are counted as they turn the sketch into t
   expect becomes_true(2s, () => not tab.is_visible("Skip ahead"))
   expect tab.texts(css(".score")) == ["28 hops"]
   expect painted_beads(tab, is_amber) == pile_at(3, [2, 8, 15, 22, 19, 16, 8, 8, 2]).counts
+  expect tab.name_of(css("canvas"))
+    == "The real heap, from left to right: 0, 0, 0, 2, 8, 15, 22, 19, 16, 8, 8, 2, 0, 0, 0, 0, 0. "
+      + "Your sketch: 0, 0, 0, 4, 8, 12, 16, 20, 16, 12, 8, 4, 0, 0, 0, 0, 0."
   wait(2s)
   expect shows_ramp(tab)
 }

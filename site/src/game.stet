@@ -14,6 +14,9 @@ pub var position = min(@show.outcomes.size, @show.boards.size - 1)
 pub var round = @show.round_at(@position)
 pub var is_finale = @show.is_complete()
 
+// The game waits while the help covers it.
+pub var is_paused = false
+
 // The bin that the arrow keys change, once they've been used.
 pub var cursor: Bin? = none
 
@@ -28,9 +31,11 @@ pub live rival_total = router.query("beat")?.parse_digits(10)
 
 fn fresh_number() -> Int { Random.below(1_000_000) }
 
+pub fn set_paused(wanted: Bool) { @is_paused = wanted }
 pub fn choose_topic(choice: Topic) { @topic = choice }
 
 pub fn advance(seconds: F64) {
+  if @is_paused { return }
   (beads, hops) = (@round.beads_seen(), @round.hops_made())
   @round.advance(seconds, memory.pace)
   if @round.beads_seen() > beads and @round.flash() is some(flash) { sound.play_bead(flash.bin) }

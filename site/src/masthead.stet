@@ -1,4 +1,5 @@
 import icons { Icon }
+import ./game
 import ./memory
 
 pub view Masthead() {
@@ -13,6 +14,14 @@ pub view Masthead() {
       on.click={memory.toggle_sound()}
     >
       <Icon name={if memory.is_muted { icons.volume_x } else { icons.volume_2 }}/>
+    </button>
+    <button
+      class="ghost icon"
+      aria-label="How it works"
+      data-tip="How it works"
+      on.click={game.set_paused(true)}
+    >
+      <Icon name={icons.info}/>
     </button>
   </header>
 }

@@ -3,6 +3,19 @@ import browser
 import ./game
 import ./paint/geometry { Point, cabinet, mark_at, slot }
 import ./paint/scene
+import ./rules/pile { Pile }
+
+// What the canvas shows, for someone who can't see it.
+live description: Text = if game.phase == :judged
+    and game.show.outcomes.get(game.position) is some(outcome) {
+  "The real heap, from left to right: {listed(outcome.heap)}. Your sketch: {listed(outcome.guess)}."
+} else if game.guess is some(guess) {
+  "Your sketch, from left to right: {listed(guess)}."
+} else {
+  "A cabinet with closed doors, a slot below them, and 17 bins behind a curtain."
+}
+
+fn listed(pile: Pile) -> Text { pile.counts.map(count => "{count}").join(", ") }
 
 pub view Stage() {
   // Only one pointer draws at a time, so a resting palm or a second finger leaves no mark.
@@ -25,7 +38,7 @@ pub view Stage() {
   <canvas
     id="stage"
     role="img"
-    aria-label="The cabinet"
+    aria-label={@description}
     class.drawing={game.phase == :drawing}
     on.pointerdown={press(event)}
     on.pointermove={
