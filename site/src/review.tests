@@ -17,7 +17,7 @@ test "a flat sketch on the left is told what went wrong" {
   ]
   expect tab.texts(css(".finding span")) == [
     "Your center was 1.3 bins from the real one.",
-    "4 beads strayed to the thin edges, where you drew 30.",
+    "4 beads strayed to the outskirts, where you drew 30.",
     "They fell 0.6 bins to the left on average, and your sketch leaned that way too.",
   ]
 

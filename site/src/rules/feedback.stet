@@ -92,12 +92,24 @@ fn judge_humps(guess: Pile, heap: Pile, humps: Humps) -> Shape? {
 
 fn is_mostly_missing(drawn: Int, fell: Int) -> Bool { 3 * drawn < fell }
 
-// The thin edges of a heap, where its outliers lie. An edge where nothing fell is left out, since
-// beads that are drawn there can't be put down to any outlier.
+// Where a heap's outliers lie. Beads that fell clear of the rest are the ones that stick in the
+// mind, and if there are none of those, it's the beads at the thin edges.
 pub fn fringes(heap: Pile) -> List<Stretch> {
-  left = Stretch { start: 0, end: fringe_width(heap.counts) }
-  right = Stretch { start: bin_count - fringe_width(heap.counts.reversed()), end: bin_count }
-  [left, right].filter(fringe => heap.beads_in(fringe) > 0)
+  islands = edges(heap, island_width)
+  if islands.is_empty() { edges(heap, fringe_width) } else { islands }
+}
+
+// An edge where nothing fell is left out, since what's drawn there can't be put down to an outlier.
+fn edges(heap: Pile, width_of: fn([Int]) -> Int) -> List<Stretch> {
+  left = Stretch { start: 0, end: width_of(heap.counts) }
+  right = Stretch { start: bin_count - width_of(heap.counts.reversed()), end: bin_count }
+  [left, right].filter(edge => heap.beads_in(edge) > 0)
+}
+
+// The part of a fringe that an empty bin cuts off from the rest of the heap.
+fn island_width(counts: [Int]) -> Int {
+  gap = counts[..fringe_width(counts)].find_last_where(count => count == 0) else return 0
+  gap + 1
 }
 
 // A fringe has at most four beads in any bin, and eight in all.

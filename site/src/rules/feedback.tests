@@ -37,6 +37,13 @@ test "outliers loom too large once five extra beads are drawn among them" {
   expect judge_outliers(pile_at(5, [1, 14, 20, 30, 20, 14, 1]), bell()) == :forgotten
 }
 
+test "strays that fell clear of the heap are judged by themselves" {
+  heap = pile_at(2, [3, 3, 7, 22, 28, 11, 12, 7, 3, 0, 0, 1, 1, 2])
+  expect fringes(heap) == [Stretch { start: 11, end: 17 }]
+  expect judge_outliers(pile_at(4, [20, 20, 20, 20, 10, 0, 0, 0, 0, 5, 5]), heap) == :inflated
+  expect judge_outliers(pile_at(3, [6, 10, 20, 20, 20, 10, 7, 7]), heap) == :forgotten
+}
+
 test "outliers aren't blamed if there weren't any" {
   expect judge_outliers(pile_at(0, [10; 10]), pile_at(7, [25, 50, 25])) == :absent
 }

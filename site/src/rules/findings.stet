@@ -61,7 +61,7 @@ fn outlier_finding(outcome: Outcome) -> Finding {
   detail: Text = if outliers == :absent {
     "This heap has no thin edges."
   } else {
-    "{beads(fell)} strayed to the thin edges, where you drew {drawn}."
+    "{beads(fell)} strayed to the outskirts, where you drew {drawn}."
   }
 
   Finding {
@@ -76,7 +76,7 @@ table outlier_title(outliers: Outliers) -> Str {
   :absent    => "There were no outliers"
   :inflated  => "Rare outliers loomed too large"
   :forgotten => "The outliers slipped your mind"
-  :fair      => "You kept the outliers in proportion"
+  :fair      => "The outliers didn't loom large"
 }
 
 fn recency_finding(outcome: Outcome) -> Finding {
