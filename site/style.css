@@ -1,6 +1,6 @@
 @import "stet/look";
 
-@palette { color: #ffc247; gray: warm }
+@palette { color: #ffc247; gray: cool }
 
 :root {
   color-scheme: dark;
@@ -75,6 +75,7 @@ h1, h2 { letter-spacing: 0 }
   display: flex;
   flex-direction: column;
   gap: 1rem;
+  padding-top: clamp(0rem, (100svh - 42rem) / 4, 4rem);
   color: var(--mist);
   font-size: 1rem;
 }
@@ -129,6 +130,7 @@ strong { color: var(--chalk) }
 .tally { font-variant-numeric: tabular-nums }
 .tally progress { width: 100% }
 
+dialog { background: #132a31 }
 .help { display: grid; gap: 0.9rem; color: var(--mist) }
 .help > * { margin: 0 }
 
@@ -141,9 +143,11 @@ strong { color: var(--chalk) }
   }
 
   canvas { position: static }
+  .panel { padding-top: 0 }
 
-  /* The buttons come first, so that they're in reach without scrolling the cabinet away. */
+  /* The score and buttons come first, so that they're in reach without scrolling the cabinet away. */
   .actions { order: -1 }
+  .verdict, .challenge { order: -2 }
 
   h2 { font-size: 1.4rem }
   h1 { font-size: 1.5rem }

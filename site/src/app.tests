@@ -1,5 +1,7 @@
 import test_tabs { BrowserTab, becomes_true, css, wait }
-import ./player { bin_x, color_at, draw, is_amber, open_game, painted_beads, watch_beads }
+import ./player {
+  bin_x, color_at, draw, is_amber, open_game, painted_beads, play_board, watch_beads,
+}
 import ./rules/board { boards_for_show }
 import ./rules/samples { pile_at }
 
@@ -94,4 +96,31 @@ test "the pace sets how fast the beads fall, and is remembered" {
   // That's 17.5 beats at seven a second, and the first bead comes on the third.
   wait(2.5s)
   expect tab.texts(css(".tally")) == ["15 of 100 beads"]
+}
+
+test "the cabinet and its first button fit on a small phone" {
+  tab = open_game("/")
+  tab.resize(340, 620)
+  wait(1s)
+  expect not tab.overflows_horizontally(css("html"))
+  button = tab.bounding_box("Drop the beads")
+  expect tab.bounding_box(css("canvas")).y >= 0.0 and button.y + button.height <= 620.0
+}
+
+test "the game can be played when nothing can be saved" {
+  set_time_limit(120s)
+  tab = open_game("/?show=1")
+  tab.set_storage_full(true)
+  tab.click("Turn sound off")
+  tab.click("Slow")
+  expect tab.is_visible("Turn sound on") and tab.attribute("Slow", "aria-pressed") == "true"
+  play_board(tab, [(16, 100)])
+  expect tab.texts(css(".score")) == ["920 hops"]
+}
+
+test "pressing things at random breaks nothing" {
+  set_time_limit(120s)
+  tab = open_game("/?show=3")
+  watch_beads(tab)
+  tab.run_random_steps(40)
 }

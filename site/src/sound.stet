@@ -9,8 +9,16 @@ const pentatonic_steps = [0, 2, 4, 7, 9]
 var audio: AudioContext? = none
 
 // A browser allows sound only after a click or a key press, so this has to be called from one.
-pub fn wake() {
+pub action wake() {
+  overlap if running
+
   if @audio is none and window.supports("AudioContext") { @audio = AudioContext() }
+  context = @audio else return
+
+  // A phone suspends the sound for a call. If it won't resume, the game goes on in silence.
+  if context.state != :running {
+    await context.resume() catch _ { return }
+  }
 }
 
 // One bead rings in the slot, while the next rattles among the pegs.
