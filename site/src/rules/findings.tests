@@ -26,3 +26,19 @@ test "no word is said about humps unless the heap has two" (number: u16, bins: L
     }
   }
 }
+
+// On average, a bead of the first heap of show 1 is 1.46 bins from its center.
+test "a finding about the width gives both widths" {
+  finding = shape_finding(Outcome(pile_at(2, [10; 10]), boards_for_show(1)[0]))
+  expect finding.title == "You drew it too wide" and finding.is_fault
+  expect finding.detail
+    == "Your average bead was 2.5 bins from its center, against 1.5 bins in the heap."
+}
+
+test "a perfect guess has no faults" (number: u16) {
+  for board in boards_for_show(number) {
+    outcome = Outcome(board.heap(), board)
+    expect rating(outcome.score()) == "Perfect"
+    expect not findings_for(outcome).any(finding => finding.is_fault)
+  }
+}

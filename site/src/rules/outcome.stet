@@ -3,7 +3,7 @@ import ./board { Board }
 import ./feedback { Feedback, judge, recent_count }
 import ./hops { Hop, fewest_hops, turns_into }
 import ./humps { has_two_humps }
-import ./pile { Bin, Pile, bead_count }
+import ./pile { Bin, Pile, bead_count, bin_count }
 
 pub type Outcome {
   pub readonly guess: Pile,
@@ -19,6 +19,11 @@ pub type Outcome {
   claim if @feedback.shape.is_about_humps() { has_two_humps(@heap) }
 
 pub fn Outcome.new(take guess: Pile, board: Board) -> Outcome {
+  claim result.guess == guess
+  claim every bin in 0..bin_count {
+    result.heap.counts[bin] == board.falls.count(fall => fall.bin == bin)
+  }
+
   heap = board.heap()
   recent = board.falls[bead_count - recent_count..].map(fall => fall.bin)
   hops = fewest_hops(guess, heap)
