@@ -129,11 +129,6 @@ proof fn hop_crosses_one_wall(counts: [Int], truth: [Int], hop: Hop) {
   claim distance(moved, truth) - crossings(moved, truth, crossed)
     == distance(counts, truth) - crossings(counts, truth, crossed)
 
-  prove every wall in 0..=bin_count {
-    moved[..wall].sum()
-      == counts[..wall].sum() + (if wall == crossed { hop.from - hop.to } else { 0 })
-  }
-
   sum_differs_at(
     range_list(0, bin_count),
     crossed,
