@@ -67,3 +67,12 @@ test "a damaged guess or a garbled link is ignored" {
   tab = resume_with([bell().to_bytes(), List.filled(17, u8(6))], "/?show=x&beat=-4")
   expect tab.is_visible("Board 2 of 5") and tab.count(css(".challenge")) == 0
 }
+
+test "a worse total doesn't replace the best one" {
+  set_time_limit(120s)
+  tab = resume_with(List.filled(4, bell().to_bytes()), "/")
+  tab.store(:local, "player", `{"best_total": 898}`)
+  play_board(tab, [(2, 0), (7, 85), (12, 0)])
+  tab.click("See your total")
+  expect tab.has_text(css(".summary"), "Your best is 898.")
+}

@@ -1,5 +1,5 @@
-import test_tabs { css, wait }
-import ./player { bin_x, color_at, is_amber, is_coral, open_game, play_board }
+import test_tabs { BrowserTab, css, wait }
+import ./player { bin_x, color_at, is_amber, is_blue, is_coral, open_game, play_board }
 
 with test_tabs
 
@@ -21,6 +21,11 @@ test "a flat sketch on the left is told what went wrong" {
     "They fell 0.6 bins to the left on average, and your sketch leaned that way too.",
   ]
 
+  // Bin 1 has only drawn beads, and bin 11 only real ones.
+  expect is_blue(color_at(tab, bin_x(1), 702))
+  expect has_count(tab, 1, 805) and not has_count(tab, 1, 825)
+  expect has_count(tab, 11, 825) and not has_count(tab, 11, 805)
+
   // One of these beads is on the floor of bin 11, and the other is on top of bin 6.
   expect is_amber(color_at(tab, bin_x(11) - 7, 782)) and is_amber(color_at(tab, bin_x(6) + 7, 614))
   tab.click(css(".finding", showing: "outliers"))
@@ -29,4 +34,15 @@ test "a flat sketch on the left is told what went wrong" {
   tab.click(css(".finding", showing: "last ten"))
   wait(500ms)
   expect is_amber(color_at(tab, bin_x(11) - 7, 782)) and is_coral(color_at(tab, bin_x(6) + 7, 614))
+
+  // The three centers are marked at bins 6.8, 5.5 and 6.2.
+  expect is_amber(color_at(tab, 297, 471)) and is_blue(color_at(tab, 250, 499))
+  expect is_coral(color_at(tab, 275, 527))
+}
+
+// A count of zero is dim, and any other is bright.
+fn has_count(tab: BrowserTab, bin: Int, y: Int) -> Bool {
+  List
+    .filled_by(17, offset => color_at(tab, bin_x(bin) - 8 + offset, y))
+    .any(color => color.g > 120)
 }
