@@ -2,9 +2,10 @@
 import browser
 import ../rules/board { Board }
 import ../rules/dance { Spot }
-import ../rules/feedback { drift, fringes, recent_count }
+import ../rules/feedback { drift, recent_count }
 import ../rules/findings { Topic }
 import ../rules/outcome { Outcome }
+import ../rules/outskirts { fringes }
 import ../rules/pegboard { Fall }
 import ../rules/pile { Pile, Stretch, bead_count }
 import ./brush { Glass, Pen }

@@ -1,6 +1,7 @@
 // What a guess got right and wrong. This sees only the beads that fell, and never the ramps.
 import ./humps { Humps, find_humps, has_two_humps }
-import ./pile { Bin, Pile, Stretch, bin_count }
+import ./outskirts { beads_on_fringes, outlying_beads }
+import ./pile { Bin, Pile, Stretch }
 
 pub const recent_count = 10
 
@@ -28,6 +29,8 @@ pub fn Shape.is_about_humps(self) -> Bool { @is_missed_hump() or self is :both_h
 
 pub fn judge(guess: Pile, heap: Pile, recent: [Bin]) -> Feedback {
   claim if result.shape.is_about_humps() { has_two_humps(heap) }
+  claim result.outliers == outliers_by_rule(guess, heap)
+  claim result.recency == recency_by_rule(guess, heap, recent)
 
   // However a hump is defined, nobody is blamed for missing one unless the heap clearly falls and
   // then rises again, and a perfect guess is blamed for nothing.
@@ -92,42 +95,17 @@ fn judge_humps(guess: Pile, heap: Pile, humps: Humps) -> Shape? {
 
 fn is_mostly_missing(drawn: Int, fell: Int) -> Bool { 3 * drawn < fell }
 
-// Where a heap's outliers lie. Beads that fell clear of the rest are the ones that stick in the
-// mind, and if there are none of those, it's the beads at the thin edges.
-pub fn fringes(heap: Pile) -> List<Stretch> {
-  islands = edges(heap, island_width)
-  if islands.is_empty() { edges(heap, fringe_width) } else { islands }
-}
-
-// An edge where nothing fell is left out, since what's drawn there can't be put down to an outlier.
-fn edges(heap: Pile, width_of: fn([Int]) -> Int) -> List<Stretch> {
-  left = Stretch { start: 0, end: width_of(heap.counts) }
-  right = Stretch { start: bin_count - width_of(heap.counts.reversed()), end: bin_count }
-  [left, right].filter(edge => heap.beads_in(edge) > 0)
-}
-
-// The part of a fringe that an empty bin cuts off from the rest of the heap.
-fn island_width(counts: [Int]) -> Int {
-  gap = counts[..fringe_width(counts)].find_last_where(count => count == 0) else return 0
-  gap + 1
-}
-
-// A fringe has at most four beads in any bin, and eight in all.
-fn fringe_width(counts: [Int]) -> Int {
-  var beads = 0
-  for width, count in counts {
-    beads += count
-    if count > 4 or beads > 8 { return width }
-  }
-
-  counts.size
-}
-
-pub fn beads_on_fringes(pile: Pile, heap: Pile) -> Int {
-  fringes(heap).sum(fringe => pile.beads_in(fringe))
+pub spec fn outliers_by_rule(guess: Pile, heap: Pile) -> Outliers {
+  (drawn, fell) = (outlying_beads(guess, heap), outlying_beads(heap, heap))
+  extra = drawn - fell
+  if fell == 0 { return :absent }
+  if extra >= 5 and 2 * extra >= fell { return :inflated }
+  if fell >= 3 and 3 * drawn < fell { :forgotten } else { :fair }
 }
 
 fn judge_outliers(guess: Pile, heap: Pile) -> Outliers {
+  claim result == outliers_by_rule(guess, heap)
+
   (drawn, fell) = (beads_on_fringes(guess, heap), beads_on_fringes(heap, heap))
   if fell == 0 { return :absent }
   if drawn >= fell + 5 and 2 * drawn >= 3 * fell { return :inflated }
@@ -137,7 +115,25 @@ fn judge_outliers(guess: Pile, heap: Pile) -> Outliers {
 // How far to the right of the heap's center the recent beads fell, in hundredths of a bin.
 pub fn drift(heap: Pile, recent: [Bin]) -> Int { 100 * recent.sum() / recent_count - heap.center() }
 
+// README.md's rule for the last ten. Its numbers are written out, so that it can't change with the
+// code.
+pub spec fn recency_by_rule(guess: Pile, heap: Pile, last_ten: [Bin]) -> Recency {
+  pull = 10 * last_ten.sum() - heap.center()
+  lean = guess.center() - heap.center()
+  if pull >= 40 {
+    return if lean >= 25 { :followed(:right) } else { :resisted(:right) }
+  }
+
+  if pull <= -40 {
+    return if lean <= -25 { :followed(:left) } else { :resisted(:left) }
+  }
+
+  :typical
+}
+
 fn judge_recency(guess: Pile, heap: Pile, recent: [Bin]) -> Recency {
+  claim result == recency_by_rule(guess, heap, recent)
+
   pull = drift(heap, recent)
   if pull.abs() < 40 { return :typical }
   side = side_of(pull)

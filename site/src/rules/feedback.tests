@@ -1,3 +1,4 @@
+import ./outskirts { fringes }
 import ./samples { landings_at, pile_at }
 
 // The bell is centered on bin 8, with four outliers on each side.
@@ -37,6 +38,19 @@ test "outliers loom too large once five extra beads are drawn among them" {
   expect judge_outliers(pile_at(5, [1, 14, 20, 30, 20, 14, 1]), bell()) == :forgotten
 }
 
+test "among many outliers, it also takes half as many again" {
+  heap = pile_at(6, [3, 3, 88, 3, 3])
+  expect judge_outliers(pile_at(7, [17, 83]), heap) == :fair
+  expect judge_outliers(pile_at(7, [18, 82]), heap) == :inflated
+}
+
+test "three or more outliers are forgotten if under a third of them are drawn" {
+  expect judge_outliers(pile_at(8, [100]), pile_at(7, [2, 98])) == :fair
+  expect judge_outliers(pile_at(8, [100]), pile_at(7, [3, 97])) == :forgotten
+  expect judge_outliers(pile_at(7, [1, 99]), pile_at(7, [3, 97])) == :fair
+  expect judge_outliers(pile_at(7, [1, 99]), pile_at(7, [4, 96])) == :forgotten
+}
+
 test "strays that fell clear of the heap are judged by themselves" {
   heap = pile_at(2, [3, 3, 7, 22, 28, 11, 12, 7, 3, 0, 0, 1, 1, 2])
   expect fringes(heap) == [Stretch { start: 11, end: 17 }]
@@ -54,4 +68,27 @@ test "the last beads are blamed only if they and the guess lean the same way" {
   expect judge_recency(leftward, bell(), landings_at(9, [5, 5])) == :resisted(:right)
   expect judge_recency(leftward, bell(), landings_at(7, [4, 4, 2])) == :typical
   expect judge_recency(pile_at(7, [30, 50, 20]), bell(), landings_at(6, [5, 5])) == :resisted(:left)
+}
+
+// A pile whose center is this many hundredths of a bin to the right of bin 8.
+fn leaning(hundredths: Int) -> Pile {
+  pile_at(7, [max(0, -hundredths), 100 - hundredths.abs(), max(0, hundredths)])
+}
+
+test "the last ten lean once they're 0.4 bins from the heap's center" {
+  last_ten = landings_at(8, [10])
+  expect judge(leaning(39), leaning(39), last_ten).recency == :typical
+  expect judge(leaning(40), leaning(40), last_ten).recency == :resisted(:left)
+  expect judge(leaning(-39), leaning(-39), last_ten).recency == :typical
+  expect judge(leaning(-40), leaning(-40), last_ten).recency == :resisted(:right)
+}
+
+test "a sketch follows them once it leans 0.25 bins the same way" {
+  (leftward, rightward) = (landings_at(7, [4, 6]), landings_at(8, [6, 4]))
+  expect judge(leaning(-24), bell(), leftward).recency == :resisted(:left)
+  expect judge(leaning(-25), bell(), leftward).recency == :followed(:left)
+  expect judge(leaning(25), bell(), leftward).recency == :resisted(:left)
+  expect judge(leaning(24), bell(), rightward).recency == :resisted(:right)
+  expect judge(leaning(25), bell(), rightward).recency == :followed(:right)
+  expect judge(leaning(-25), bell(), rightward).recency == :resisted(:right)
 }

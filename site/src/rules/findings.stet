@@ -1,7 +1,8 @@
 // The feedback, in words.
-import ./feedback { Outliers, Recency, Shape, beads_on_fringes, drift }
+import ./feedback { Outliers, Recency, Shape, drift }
 import ./humps { has_two_humps }
 import ./outcome { Outcome }
+import ./outskirts { beads_on_fringes }
 
 pub type Topic = shape | outliers | recency
 

@@ -1,6 +1,6 @@
 // A guess that has been marked. Every score and every piece of feedback on the page comes from one.
 import ./board { Board }
-import ./feedback { Feedback, judge, recent_count }
+import ./feedback { Feedback, judge, outliers_by_rule, recency_by_rule, recent_count }
 import ./hops { Hop, fewest_hops, turns_into }
 import ./humps { has_two_humps }
 import ./pile { Bin, Pile, bead_count, bin_count }
@@ -17,9 +17,12 @@ pub type Outcome {
     if turns_into(@guess.counts, other, @heap.counts) { @hops.size <= other.size }
   }
   claim if @feedback.shape.is_about_humps() { has_two_humps(@heap) }
+  claim @feedback.outliers == outliers_by_rule(@guess, @heap)
+  claim @recent.size == 10 and @feedback.recency == recency_by_rule(@guess, @heap, @recent)
 
 pub fn Outcome.new(take guess: Pile, board: Board) -> Outcome {
   claim result.guess == guess
+  claim result.recent == board.falls[90..].map(fall => fall.bin)
   claim every bin in 0..bin_count {
     result.heap.counts[bin] == board.falls.count(fall => fall.bin == bin)
   }

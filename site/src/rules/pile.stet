@@ -45,8 +45,16 @@ pub fn Pile.beads_in(self, stretch: Stretch) -> Int { @counts[stretch.start..str
 
 // Where the pile would balance, in hundredths of a bin from the middle of the first one.
 pub fn Pile.center(self) -> Int {
+  // With a hundred beads, that's the sum of their bins.
+  claim result == range_list(0, bin_count).sum(bin => bin * (@counts.get(bin) else 0))
+  claim never panics
+
   var total = 0
-  for bin, count in @counts { total += bin * count }
+  for bin, count in @counts {
+    invariant 0 <= total <= bin_count * @counts[..bin].sum()
+
+    total += bin * count
+  }
 
   100 * total / bead_count
 }

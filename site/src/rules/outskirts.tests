@@ -1,0 +1,34 @@
+import ./samples { pile_at }
+
+// The outliers at each end of a heap that starts at bin 3. Its mirror image has to agree.
+fn outliers_of(counts: [Int]) -> List<Int> {
+  (heap, mirror) = (pile_at(3, counts), pile_at(3, counts.reversed()))
+  found = fringes(heap).map(fringe => heap.beads_in(fringe))
+  expect fringes(mirror).map(fringe => mirror.beads_in(fringe)) == found.reversed()
+  found
+}
+
+test "a bin of four beads may hold outliers, but not one of five" {
+  expect outliers_of([4, 96]) == [4]
+  expect outliers_of([5, 95]).is_empty()
+  expect outliers_of([1, 5, 94]) == [1]
+  expect outliers_of([5, 0, 0, 95]).is_empty()
+}
+
+test "each side may have eight outliers, but not nine" {
+  expect outliers_of([4, 4, 84, 4, 4]) == [8, 8]
+  expect outliers_of([4, 4, 1, 91]) == [8]
+  expect outliers_of([3, 3, 3, 91]) == [6]
+}
+
+test "if an empty bin cuts any off, only those count, on either side" {
+  expect outliers_of([1, 1, 3, 93, 2]) == [5, 2]
+  expect outliers_of([1, 0, 3, 94, 2]) == [1]
+  expect outliers_of([1, 0, 2, 0, 3, 92, 2]) == [3]
+  expect outliers_of([1, 0, 3, 92, 2, 0, 2]) == [1, 2]
+}
+
+test "a heap against a wall has no outliers on that side" {
+  expect fringes(pile_at(0, [98, 2])) == [Stretch { start: 1, end: 17 }]
+  expect fringes(pile_at(16, [100])).is_empty()
+}
