@@ -1,6 +1,5 @@
-import json
-import test_tabs { BrowserTab, css, wait }
-import ./player { open_game, play_board }
+import test_tabs { css, wait }
+import ./player { open_game, play_board, resume_with }
 import ./rules/pile { Pile }
 import ./rules/samples { pile_at }
 
@@ -34,13 +33,6 @@ test "the same bell is drawn for all five boards, and the scores are added up" {
 }
 
 fn bell() -> Pile { pile_at(3, [4, 8, 12, 16, 20, 16, 12, 8, 4]) }
-
-fn resume_with(guesses: List<List<u8>>, address: Str) -> BrowserTab {
-  tab = open_game("/")
-  tab.store(:session, "progress", json.fill(`{"show": 1, "guesses": ?}`, guesses))
-  tab.visit(address)
-  tab
-}
 
 test "a challenge is settled at the end, and can be passed on" {
   tab = resume_with(List.filled(5, bell().to_bytes()), "/?show=1&beat=900")

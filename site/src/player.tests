@@ -1,5 +1,6 @@
 // What a player does and sees, for the page tests. Places on the canvas are written out here, and
 // not taken from the code that paints it.
+import json
 import test_tabs { BrowserTab, TestColor, becomes_true, css, open_tab, wait }
 
 // In a window of this size, a unit of the canvas is one pixel.
@@ -7,6 +8,14 @@ pub fn open_game(address: Str) -> BrowserTab {
   tab = open_tab(address)
   tab.resize(1280, 872)
   tab.set_frame_rate(4)
+  tab
+}
+
+// Opens a tab that has made these guesses at show 1.
+pub fn resume_with(guesses: List<List<u8>>, address: Str) -> BrowserTab {
+  tab = open_game("/")
+  tab.store(:session, "progress", json.fill(`{"show": 1, "guesses": ?}`, guesses))
+  tab.visit(address)
   tab
 }
 

@@ -1,5 +1,6 @@
 import test_tabs { BrowserTab, css, wait }
-import ./player { bin_x, color_at, is_amber, is_blue, is_coral, open_game, play_board }
+import ./player { bin_x, color_at, is_amber, is_blue, is_coral, open_game, play_board, resume_with }
+import ./rules/samples { pile_at }
 
 with test_tabs
 
@@ -45,4 +46,23 @@ fn has_count(tab: BrowserTab, bin: Int, y: Int) -> Bool {
   List
     .filled_by(17, offset => color_at(tab, bin_x(bin) - 8 + offset, y))
     .any(color => color.g > 120)
+}
+
+// The third heap of show 1 is 1 6 13 4 8 0 4 7 9 25 16 4 3 from bin 2, so its valley is bins 7
+// and 8.
+test "the bins of a missed hump are tinted, on the side that's named" {
+  set_time_limit(120s)
+  (drawn, words, bins) = each(
+    (11, "32 beads piled up on the left", (0, 7)),
+    (4, "64 beads piled up on the right", (9, 17)),
+  )
+  tab = resume_with(List.filled(3, pile_at(drawn - 1, [25; 4]).to_bytes()), "/")
+  tab.click(css("nav button:nth-child(3)"))
+  wait(2s)
+  expect tab.texts(css(".finding strong"))[0] == "You missed a second hump"
+  expect tab.texts(css(".finding span"))[0] == "{words}, where you drew 0."
+  for bin in 0..17 {
+    is_tinted = color_at(tab, bin_x(bin), 456).r > 25
+    expect is_tinted == (bins.0 <= bin < bins.1)
+  }
 }

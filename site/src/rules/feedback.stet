@@ -1,5 +1,8 @@
 // What a guess got right and wrong. This sees only the beads that fell, and never the ramps.
-import ./humps { Humps, find_humps, has_two_humps }
+import ./humps {
+  Humps, find_humps, has_two_humps, holds_left_hump, holds_right_hump, leaves_out_a_hump,
+  lies_between_humps,
+}
 import ./outskirts { beads_on_fringes, outlying_beads }
 import ./pile { Bin, Pile, Stretch }
 
@@ -27,8 +30,28 @@ pub fn Shape.is_missed_hump(self) -> Bool { self is :missed_hump(_, _) | :blurre
 
 pub fn Shape.is_about_humps(self) -> Bool { @is_missed_hump() or self is :both_humps(_) }
 
+// What has to be true of two piles for this to be said of them.
+pub spec fn Shape.is_true_of(self, guess: Pile, heap: Pile) -> Bool {
+  match self {
+    :exact => guess == heap
+    :close => (guess.center() - heap.center()).abs() < 60
+    :missed_hump(:left, bins) =>
+      holds_left_hump(heap, bins) and 3 * guess.beads_in(bins) < heap.beads_in(bins)
+    :missed_hump(:right, bins) =>
+      holds_right_hump(heap, bins) and 3 * guess.beads_in(bins) < heap.beads_in(bins)
+    :blurred_humps(bins) => lies_between_humps(heap, bins) and not has_two_humps(guess)
+    :both_humps(bins) => lies_between_humps(heap, bins)
+    :false_valley(bins) => lies_between_humps(guess, bins) and not has_two_humps(heap)
+    :shifted(:left) => guess.center() <= heap.center() - 60
+    :shifted(:right) => guess.center() >= heap.center() + 60
+    :too_wide => guess.spread() > heap.spread()
+    :too_narrow => guess.spread() < heap.spread()
+  }
+}
+
 pub fn judge(guess: Pile, heap: Pile, recent: [Bin]) -> Feedback {
   claim if result.shape.is_about_humps() { has_two_humps(heap) }
+  claim result.shape.is_true_of(guess, heap)
   claim result.outliers == outliers_by_rule(guess, heap)
   claim result.recency == recency_by_rule(guess, heap, recent)
 
@@ -59,6 +82,9 @@ spec fn falls_and_rises(counts: [Int]) -> Bool {
 const valley_margin = 6
 
 fn judge_shape(guess: Pile, heap: Pile) -> Shape {
+  claim result.is_true_of(guess, heap)
+  claim if leaves_out_a_hump(guess, heap) { result is :missed_hump(_, _) }
+
   if guess == heap { return :exact }
   if find_humps(heap) is some(humps) {
     if judge_humps(guess, heap, humps) is some(shape) { return shape }

@@ -12,6 +12,19 @@ test "a hump that wasn't drawn is named by its side" {
     == :missed_hump(:right, Stretch { start: 9, end: 17 })
 }
 
+test "a hump is missed if under a third of its side is drawn" {
+  expect judge_shape(pile_at(5, [9, 0, 0, 0, 0, 91]), twins()) is :missed_hump(:left, _)
+  expect judge_shape(pile_at(5, [10, 0, 0, 0, 0, 90]), twins()) is :both_humps(_)
+}
+
+test "of three humps, the bins that are named lie beyond the deepest valley" {
+  heap = pile_at(0, [10, 10, 1, 1, 20, 20, 0, 0, 19, 19])
+  expect judge_shape(pile_at(4, [50, 50]), heap)
+    == :missed_hump(:right, Stretch { start: 8, end: 17 })
+  expect judge_shape(pile_at(8, [50, 50]), heap)
+    == :missed_hump(:left, Stretch { start: 0, end: 6 })
+}
+
 test "one mound over two humps blurs them, and even a shallow dip catches them" {
   valley = Stretch { start: 7, end: 9 }
   expect judge_shape(pile_at(3, [10; 10]), twins()) == :blurred_humps(valley)
@@ -73,6 +86,12 @@ test "the last beads are blamed only if they and the guess lean the same way" {
 // A pile whose center is this many hundredths of a bin to the right of bin 8.
 fn leaning(hundredths: Int) -> Pile {
   pile_at(7, [max(0, -hundredths), 100 - hundredths.abs(), max(0, hundredths)])
+}
+
+test "a guess is too far to one side once its center is 0.6 bins off" {
+  expect judge_shape(leaning(59), bell()) == :too_narrow
+  expect judge_shape(leaning(60), bell()) == :shifted(:right)
+  expect judge_shape(leaning(-60), bell()) == :shifted(:left)
 }
 
 test "the last ten lean once they're 0.4 bins from the heap's center" {

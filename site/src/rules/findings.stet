@@ -1,14 +1,18 @@
 // The feedback, in words.
 import ./feedback { Outliers, Recency, Shape, drift }
-import ./humps { has_two_humps }
+import ./humps { has_two_humps, holds_left_hump, holds_right_hump, leaves_out_a_hump }
 import ./outcome { Outcome }
 import ./outskirts { beads_on_fringes }
+import ./pile { Stretch }
 
 pub type Topic = shape | outliers | recency
 
 pub data Finding { key topic: Topic, title: Text, detail: Text, is_fault: Bool }
 
 pub fn findings_for(outcome: Outcome) -> List<Finding> {
+  claim if outcome.guess == outcome.heap { result.all(finding => not finding.is_fault) }
+  claim if result.any(finding => finding.title.contains("hump")) { has_two_humps(outcome.heap) }
+
   [shape_finding(outcome), outlier_finding(outcome), recency_finding(outcome)]
 }
 
@@ -23,6 +27,20 @@ pub table rating(score: Int) -> Str {
 
 fn shape_finding(outcome: Outcome) -> Finding {
   claim if result.title.contains("hump") { has_two_humps(outcome.heap) }
+  claim if leaves_out_a_hump(outcome.guess, outcome.heap) {
+    result.title == "You missed a second hump"
+  }
+
+  // The side that's named and the beads that are counted are those of a real hump.
+  claim if result.title.contains("missed") {
+    any bins: Stretch {
+      (fell, drawn) = (outcome.heap.beads_in(bins), outcome.guess.beads_in(bins))
+      (holds_left_hump(outcome.heap, bins)
+          and result.detail == "{fell} beads piled up on the left, where you drew {drawn}.")
+        or (holds_right_hump(outcome.heap, bins)
+          and result.detail == "{fell} beads piled up on the right, where you drew {drawn}.")
+    }
+  }
 
   shape = outcome.feedback.shape
   is_fault = shape is not :exact | :close | :both_humps(_)
@@ -56,6 +74,9 @@ fn shape_detail(outcome: Outcome) -> Text {
 }
 
 fn outlier_finding(outcome: Outcome) -> Finding {
+  claim (result.title == "Rare outliers loomed too large")
+    == (outcome.feedback.outliers == :inflated)
+
   outliers = outcome.feedback.outliers
   fell = beads_on_fringes(outcome.heap, outcome.heap)
   drawn = beads_on_fringes(outcome.guess, outcome.heap)
@@ -81,6 +102,9 @@ table outlier_title(outliers: Outliers) -> Str {
 }
 
 fn recency_finding(outcome: Outcome) -> Finding {
+  claim (result.title == "The last ten may have loomed too large")
+    == (outcome.feedback.recency is :followed(_))
+
   recency = outcome.feedback.recency
   distance = in_bins(drift(outcome.heap, outcome.recent))
   detail: Text = match recency {

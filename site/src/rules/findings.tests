@@ -12,6 +12,8 @@ fn shape_words(guess: Pile) -> Text {
 test "a finding about the shape gives its evidence" {
   expect shape_words(pile_at(10, [30, 40, 30]))
     == "You missed a second hump. 32 beads piled up on the left, where you drew 0."
+  expect shape_words(pile_at(3, [45, 45, 0, 0, 0, 3, 7]))
+    == "You missed a second hump. 64 beads piled up on the right, where you drew 7."
   expect shape_words(pile_at(4, [10; 10]))
     == "You blurred two humps into one. 4 beads fell in the valley, where you drew 20."
   expect shape_words(pile_at(0, [50, 0, 0, 0, 0, 0, 0, 0, 0, 50]))

@@ -23,21 +23,62 @@ spec fn is_valley(counts: [Int], valley: Pair) -> Bool {
   require counts.size == bin_count
 
   any left in 0..valley - 1 {
-    any right in valley + 2..bin_count - 1 {
-      lower = min(counts[left] + counts[left + 1], counts[right] + counts[right + 1])
-      lower >= 10 and 2 * (counts[valley] + counts[valley + 1]) <= lower
-    }
+    any right in valley + 2..bin_count - 1 { are_humps(counts, left, valley, right) }
   }
+}
+
+spec fn are_humps(counts: [Int], left: Pair, valley: Pair, right: Pair) -> Bool {
+  require counts.size == bin_count
+
+  lower = min(counts[left] + counts[left + 1], counts[right] + counts[right + 1])
+  left + 2 <= valley <= right - 2
+    and lower >= 10
+    and 2 * (counts[valley] + counts[valley + 1]) <= lower
+}
+
+// These bins take in a hump, and stop short of a valley that parts it from another on its right.
+pub spec fn holds_left_hump(pile: Pile, bins: Stretch) -> Bool {
+  any humps: Humps {
+    are_humps(pile.counts, humps.left, humps.valley, humps.right)
+      and bins.start <= humps.left
+      and humps.left + 2 <= bins.end <= humps.valley
+  }
+}
+
+pub spec fn holds_right_hump(pile: Pile, bins: Stretch) -> Bool {
+  any humps: Humps {
+    are_humps(pile.counts, humps.left, humps.valley, humps.right)
+      and humps.valley + 2 <= bins.start <= humps.right
+      and humps.right + 2 <= bins.end
+  }
+}
+
+pub spec fn lies_between_humps(pile: Pile, bins: Stretch) -> Bool {
+  bins.end == bins.start + 2 and is_valley(pile.counts, bins.start)
+}
+
+// Whichever valley the heap is split at, the guess has under a third of the beads on one side.
+pub spec fn leaves_out_a_hump(guess: Pile, heap: Pile) -> Bool {
+  has_two_humps(heap)
+    and (every valley in 0..bin_count - 1 {
+      if is_valley(heap.counts, valley) {
+        3 * guess.counts[..valley].sum() < heap.counts[..valley].sum()
+          or 3 * guess.counts[valley + 2..].sum() < heap.counts[valley + 2..].sum()
+      }
+    })
 }
 
 // Finds the deepest valley that has a hump on each side.
 pub fn find_humps(pile: Pile) -> Humps? {
   claim (result is not none) == has_two_humps(pile)
+  claim if result is some(found) {
+    are_humps(pile.counts, found.left, found.valley, found.right)
+  }
 
   var best: Humps? = none
   for valley in 2..bin_count - 3 {
     invariant if best is some(found) {
-      is_valley(pile.counts, found.valley)
+      are_humps(pile.counts, found.left, found.valley, found.right)
     } else {
       every earlier in 0..valley { not is_valley(pile.counts, earlier) }
     }

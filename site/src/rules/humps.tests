@@ -20,6 +20,11 @@ test "a notch, a shoulder or a few strays aren't a second hump" {
   expect find_humps(pile_at(5, [45, 45, 0, 0, 0, 5, 5])) is not none
 }
 
+test "a valley holds at most half as many as the lower hump" {
+  expect find_humps(pile_at(5, [35, 35, 5, 5, 10, 10])) == Humps { left: 5, valley: 7, right: 9 }
+  expect find_humps(pile_at(5, [35, 34, 6, 5, 10, 10])) is none
+}
+
 fn percent_with_two_humps(rigging: Rigging) -> Int {
   var rng = random.new(1)
   boards = List.filled_by(100, _ => Board(rigging, edit rng))

@@ -2,7 +2,7 @@
 import ./board { Board }
 import ./feedback { Feedback, judge, outliers_by_rule, recency_by_rule, recent_count }
 import ./hops { Hop, fewest_hops, turns_into }
-import ./humps { has_two_humps }
+import ./humps { has_two_humps, leaves_out_a_hump }
 import ./pile { Bin, Pile, bead_count, bin_count }
 
 pub type Outcome {
@@ -17,6 +17,9 @@ pub type Outcome {
     if turns_into(@guess.counts, other, @heap.counts) { @hops.size <= other.size }
   }
   claim if @feedback.shape.is_about_humps() { has_two_humps(@heap) }
+  claim @feedback.shape.is_true_of(@guess, @heap)
+  claim if leaves_out_a_hump(@guess, @heap) { @feedback.shape is :missed_hump(_, _) }
+  claim (@feedback.shape == :exact) == (@guess == @heap)
   claim @feedback.outliers == outliers_by_rule(@guess, @heap)
   claim @recent.size == 10 and @feedback.recency == recency_by_rule(@guess, @heap, @recent)
 

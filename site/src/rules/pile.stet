@@ -41,12 +41,17 @@ pub fn Pile.from_bytes(bytes: [u8]) -> Pile? {
 
 pub fn Pile.to_bytes(self) -> List<u8> { @counts.map(count => u8(count)) }
 
-pub fn Pile.beads_in(self, stretch: Stretch) -> Int { @counts[stretch.start..stretch.end].sum() }
+pub fn Pile.beads_in(self, stretch: Stretch) -> Int {
+  claim result == @counts[..stretch.end].sum() - @counts[..stretch.start].sum()
+
+  @counts[stretch.start..stretch.end].sum()
+}
 
 // Where the pile would balance, in hundredths of a bin from the middle of the first one.
 pub fn Pile.center(self) -> Int {
   // With a hundred beads, that's the sum of their bins.
   claim result == range_list(0, bin_count).sum(bin => bin * (@counts.get(bin) else 0))
+  claim 0 <= result <= bin_count * bead_count
   claim never panics
 
   var total = 0
@@ -61,9 +66,15 @@ pub fn Pile.center(self) -> Int {
 
 // How far the average bead is from the center, in hundredths of a bin.
 pub fn Pile.spread(self) -> Int {
+  claim never panics
+
   center = @center()
   var total = 0
-  for bin, count in @counts { total += (100 * bin - center).abs() * count }
+  for bin, count in @counts {
+    invariant 0 <= total <= 100 * bin_count * @counts[..bin].sum()
+
+    total += (100 * bin - center).abs() * count
+  }
 
   total / bead_count
 }
