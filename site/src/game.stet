@@ -3,16 +3,13 @@ import router
 import ./memory
 import ./rules/findings { Topic }
 import ./rules/pile { Bin, bin_count }
+import ./rules/play { Play }
 import ./rules/show { Show }
 import ./rules/sketch { Mark }
 import ./sound
 
-pub var show = memory.recall_show(router.query("show")?.to_int()) else Show(fresh_number())
-
-// Which of the show's boards is in the cabinet.
-pub var position = min(@show.outcomes.size, @show.boards.size - 1)
-pub var round = @show.round_at(@position)
-pub var is_finale = @show.is_complete()
+var play = Play(memory.recall_show(router.query("show")?.to_int()) else Show(fresh_number()))
+pub var is_finale = @play.show.is_complete()
 
 // The game waits while the help covers it.
 pub var is_paused = false
@@ -23,6 +20,9 @@ pub var cursor: Bin? = none
 // The finding whose evidence is marked on the canvas.
 pub var topic = Topic.shape
 
+pub live show = @play.show
+pub live position = @play.position
+pub live round = @play.round
 pub live phase = @round.phase
 pub live guess = @round.sketch().to_pile()
 
@@ -37,7 +37,7 @@ pub fn choose_topic(choice: Topic) { @topic = choice }
 pub fn advance(seconds: F64) {
   if @is_paused { return }
   (beads, hops) = (@round.beads_seen(), @round.hops_made())
-  @round.advance(seconds, memory.pace)
+  @play.advance(seconds, memory.pace)
   if @round.beads_seen() > beads and @round.flash() is some(flash) { sound.play_bead(flash.bin) }
   if @round.hops_made() > hops { sound.play_hop() }
 }
@@ -57,13 +57,12 @@ action settle() {
 
 pub fn release_beads() {
   sound.wake()
-  if accept_press() { @round.release_beads() }
+  if accept_press() { @play.release_beads() }
 }
 
 pub fn lift_curtain() {
-  if @phase != :drawing or not accept_press() { return }
-  @show.add_guess(@guess else return)
-  @round.lift_curtain()
+  if @phase != :drawing or @guess is none or not accept_press() { return }
+  @play.lift_curtain()
   sound.play_flourish()
 
   // The guess is kept at once, so that a reload can't take it back.
@@ -71,7 +70,7 @@ pub fn lift_curtain() {
 }
 
 pub fn skip_hops() {
-  if accept_press() { @round.skip_hops() }
+  if accept_press() { @play.skip_hops() }
 }
 
 pub fn go_on() {
@@ -81,15 +80,14 @@ pub fn go_on() {
 
 pub fn start_new_show() {
   if not accept_press() { return }
-  @show = Show(fresh_number())
+  @play = Play(Show(fresh_number()))
   memory.keep_show(@show)
   bring_on(0)
   router.replace("/")
 }
 
 pub fn bring_on(board: Int) {
-  @position = board
-  @round = @show.round_at(board)
+  @play.bring_on(board)
   @is_finale = false
   @cursor = none
   @topic = :shape
@@ -97,15 +95,15 @@ pub fn bring_on(board: Int) {
 
 pub fn extend_stroke(mark: Mark) {
   @cursor = none
-  @round.extend_stroke(mark)
+  @play.extend_stroke(mark)
 }
 
-pub fn finish_stroke() { @round.finish_stroke() }
-pub fn wipe() { @round.wipe() }
+pub fn finish_stroke() { @play.finish_stroke() }
+pub fn wipe() { @play.wipe() }
 
 // Moves the cursor sideways, and then changes the height of its bin. It starts in the middle.
 pub fn nudge(across: Int, up: Int) {
   bin = ((@cursor else bin_count / 2) + across).clamp(0, bin_count - 1)
   @cursor = bin
-  @round.nudge(bin, up)
+  @play.nudge(bin, up)
 }

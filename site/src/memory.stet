@@ -35,7 +35,7 @@ pub fn recall_show(wanted: Int?) -> Show? {
 }
 
 pub fn keep_show(show: Show) {
-  guesses = show.outcomes.map(outcome => outcome.guess.to_bytes())
+  guesses = show.guesses().map(guess => guess.to_bytes())
   @progress.set(Progress { show: show.number, guesses })
   if not show.is_complete() { return }
   total = show.total()

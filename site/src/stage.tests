@@ -59,3 +59,22 @@ test "a second finger leaves no mark, and an interrupted stroke keeps what it dr
   draw(tab, [(9, 290)])
   expect painted_beads(tab, is_blue) == pile_at(1, [20, 20, 20, 20, 0, 0, 0, 0, 20]).counts
 }
+
+// Each of the first heap's beads is 9.2 bins from bin 16 on average, and 8.2 from bin 15.
+test "if the curtain lifts in mid-stroke, the pile that was showing is marked and saved" {
+  set_time_limit(120s)
+  tab = ready_to_draw()
+  draw(tab, [(16, 100)])
+  tab.point_at(css("canvas"), F64(bin_x(15)), 690.0)
+  tab.pointer_down()
+  counts = "0, 0, 0, 0, 0, 0, 0, 0, 0, 0, 0, 0, 0, 0, 0, 50, 50"
+  expect tab.name_of(css("canvas")) == "Your sketch, from left to right: {counts}."
+  tab.press_in("Lift the curtain", "enter")
+  tab.point_at(css("canvas"), F64(bin_x(6)), 500.0)
+  tab.pointer_up()
+  expect tab.is_visible("Skip ahead")
+
+  tab.reload()
+  tab.click("Board 1, 870 hops")
+  expect tab.name_of(css("canvas")).ends_with("Your sketch: {counts}.")
+}

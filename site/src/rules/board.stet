@@ -30,6 +30,8 @@ pub fn Board.heap(self) -> Pile { Pile.from_landings(@landings()) }
 // A show opens gently. Its other boards come from a larger deck, so that the last one can't be
 // worked out from those before it.
 pub fn boards_for_show(number: Int) -> List<Board> {
+  claim result.size == boards_in_show
+
   var rng = random.new(number)
   deck: List<Rigging> = [:staircase, :funnel, :roof, :roof, :chute]
   var boards: List<Board> = [Board(:slide, edit rng)]

@@ -23,12 +23,16 @@ pub type Outcome {
   claim @feedback.outliers == outliers_by_rule(@guess, @heap)
   claim @recent.size == 10 and @feedback.recency == recency_by_rule(@guess, @heap, @recent)
 
+// Its heap and its last ten are the beads that fell through this board.
+pub spec fn Outcome.is_marked_against(self, board: Board) -> Bool {
+  @recent == board.falls[90..].map(fall => fall.bin)
+    and (every bin in 0..bin_count {
+      @heap.counts[bin] == board.falls.count(fall => fall.bin == bin)
+    })
+}
+
 pub fn Outcome.new(take guess: Pile, board: Board) -> Outcome {
-  claim result.guess == guess
-  claim result.recent == board.falls[90..].map(fall => fall.bin)
-  claim every bin in 0..bin_count {
-    result.heap.counts[bin] == board.falls.count(fall => fall.bin == bin)
-  }
+  claim result.guess == guess and result.is_marked_against(board)
 
   heap = board.heap()
   recent = board.falls[bead_count - recent_count..].map(fall => fall.bin)
@@ -37,4 +41,14 @@ pub fn Outcome.new(take guess: Pile, board: Board) -> Outcome {
   Outcome { guess, heap, recent, hops, feedback }
 }
 
-pub fn Outcome.score(self) -> Int { @hops.size }
+pub fn Outcome.score(self) -> Int {
+  claim any hops: List<Hop> {
+    turns_into(@guess.counts, hops, @heap.counts) and hops.size == result
+  }
+
+  claim every hops: List<Hop> {
+    if turns_into(@guess.counts, hops, @heap.counts) { result <= hops.size }
+  }
+
+  @hops.size
+}

@@ -2,7 +2,7 @@
 import ./board { Board }
 import ./dance { Dance }
 import ./outcome { Outcome }
-import ./pile { Bin, Pile, bead_count }
+import ./pile { Bin, bead_count }
 import ./sketch { Mark, Sketch, full_height }
 
 pub type Phase = ready | watching | drawing | lifting | judged
@@ -24,9 +24,8 @@ const final_pause = 0.9
 
 pub data Verdict { outcome: Outcome, dance: Dance }
 
-fn Verdict.new(guess: Pile, board: Board) -> Verdict {
-  outcome = Outcome(guess, board)
-  Verdict { dance: Dance(guess, outcome.hops), outcome }
+fn Verdict.new(take outcome: Outcome) -> Verdict {
+  Verdict { dance: Dance(outcome.guess, outcome.hops), outcome }
 }
 
 pub type Round {
@@ -41,11 +40,17 @@ pub type Round {
   finished_strokes: Sketch = Sketch(),
   stroke: List<Mark> = [],
 }
+  claim (@verdict is not none) == (@phase is :lifting | :judged)
+  claim if @verdict is some(verdict) { verdict.outcome.is_marked_against(@board) }
+  claim every method { identical(@board, old @board) }
+  claim every method except [lift_curtain] { identical(@verdict, old @verdict) }
 
 pub fn Round.new(take board: Board) -> Round { Round { board } }
 
-pub fn Round.finished(take board: Board, guess: Pile) -> Round {
-  Round { verdict: Verdict(guess, board), board, phase: :judged, beat: last_beat }
+pub fn Round.finished(take board: Board, take outcome: Outcome) -> Round {
+  proved require outcome.is_marked_against(board)
+
+  Round { verdict: Verdict(outcome), board, phase: :judged, beat: last_beat }
 }
 
 pub fn Round.release_beads(edit self) {
@@ -64,6 +69,8 @@ pub fn Round.advance(edit self, seconds: F64, pace: Pace) {
 }
 
 fn Round.enter(edit self, phase: Phase) {
+  proved require (@verdict is not none) == (phase is :lifting | :judged)
+
   @phase = phase
   @seconds = 0.0
 }
@@ -105,10 +112,14 @@ pub fn Round.lift_curtain(edit self) {
   // Once the heap has been seen, the guess can't be changed.
   claim if old @phase != :drawing { identical(self, old self) }
 
+  // The pile that's marked is the one that the sketch made.
+  claim if old @phase == :drawing { @verdict?.outcome.guess == old @sketch().to_pile() }
+
   if @phase != :drawing { return }
   guess = @sketch().to_pile() else return
-  @verdict = Verdict(guess, @board)
-  @enter(:lifting)
+  @verdict = Verdict(Outcome(guess, @board))
+  @phase = :lifting
+  @seconds = 0.0
 }
 
 pub fn Round.skip_hops(edit self) {

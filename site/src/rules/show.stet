@@ -1,5 +1,5 @@
 // A show is five boards in a row, and its total is the sum of their scores.
-import ./board { Board, boards_for_show }
+import ./board { Board, boards_for_show, boards_in_show }
 import ./humps { find_humps }
 import ./outcome { Outcome }
 import ./pile { Pile }
@@ -10,20 +10,30 @@ pub type Show {
   pub readonly boards: List<Board>,
   pub readonly outcomes: List<Outcome> = [],
 }
+  claim @outcomes.size <= @boards.size and @boards.size == boards_in_show
+  claim every i in 0..@outcomes.size { @outcomes[i].is_marked_against(@boards[i]) }
+  claim every method { @number == old @number and identical(@boards, old @boards) }
 
 pub fn Show.new(number: Int) -> Show { Show { number, boards: boards_for_show(number) } }
 
 // Marks a guess at the first board that hasn't had one.
 pub fn Show.add_guess(edit self, guess: Pile) {
   board = @boards.get(@outcomes.size) else return
-  @outcomes.push(Outcome(guess, board))
+  @add_outcome(Outcome(guess, board))
+}
+
+internal fn Show.add_outcome(edit self, take outcome: Outcome) {
+  proved require @boards.get(@outcomes.size) is some(board) and outcome.is_marked_against(board)
+
+  @outcomes.push(outcome)
 }
 
 pub fn Show.round_at(self, position: Int) -> Round {
   outcome = @outcomes.get(position) else return Round(@boards[position])
-  Round.finished(@boards[position], outcome.guess)
+  Round.finished(@boards[position], outcome)
 }
 
+pub fn Show.guesses(self) -> List<Pile> { @outcomes.map(outcome => outcome.guess) }
 pub fn Show.is_complete(self) -> Bool { @outcomes.size == @boards.size }
 pub fn Show.total(self) -> Int { @outcomes.sum(outcome => outcome.score()) }
 
