@@ -7,9 +7,13 @@ import ./keys
 import ./lineup { Lineup }
 import ./masthead { Masthead }
 import ./panel { Panel }
+import ./rules/play { Play }
 import ./stage { Stage }
 
 const config = site.Config { base: "./" }
+
+// No handler can lift the curtain except by the function that goes on to save the guess.
+claim never uses Play.lift_curtain except [game.lift_curtain]
 
 view Page() {
   <main on.keydown={keys.press(event)}>

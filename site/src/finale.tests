@@ -1,5 +1,5 @@
-import test_tabs { css, wait }
-import ./player { open_game, play_board, resume_with }
+import test_tabs { becomes_true, css, wait }
+import ./player { draw, open_game, play_board, resume_with }
 import ./rules/pile { Pile }
 import ./rules/samples { pile_at }
 
@@ -67,4 +67,18 @@ test "a worse total doesn't replace the best one" {
   play_board(tab, [(2, 0), (7, 85), (12, 0)])
   tab.click("See your total")
   expect tab.has_text(css(".summary"), "Your best is 898.")
+}
+
+// The bell scores 513 on the first four boards, and 386 on the last.
+test "two tabs keep their own guesses, and share the better of their totals" {
+  set_time_limit(5m)
+  tabs = List.filled_by(2, _ => resume_with(List.filled(4, bell().to_bytes()), "/"))
+  for tab in tabs { tab.click("Drop the beads") }
+  expect becomes_true(60s, () => tabs.all(tab => tab.is_visible("Now draw the heap")))
+  draw(tabs[0], [(0, 100)])
+  draw(tabs[1], [(2, 0), (7, 85), (12, 0)])
+  for tab in tabs { tab.click("Lift the curtain") }
+  for tab in tabs { tab.reload() }
+  expect tabs[0].has_text(css(".summary"), "Your best is 899.")
+  expect tabs[1].has_text(css(".summary"), "It's your best yet.")
 }

@@ -1,7 +1,6 @@
 // What the browser keeps between visits.
 import json { Json }
 import storage
-import ./rules/pile { Pile }
 import ./rules/round { Pace }
 import ./rules/show { Show }
 
@@ -24,20 +23,19 @@ pub fn choose_pace(choice: Pace) { @player.change(it => it.pace = choice.name) }
 // far.
 pub fn recall_show(wanted: Int?) -> Show? {
   saved = @progress.value
-  var show = Show(wanted else try saved.show)
-  if saved.show != show.number { return show }
-  for counts in saved.guesses {
-    guess = Pile.from_bytes(counts) else break
-    show.add_guess(guess)
-  }
-
-  show
+  number = wanted else try saved.show
+  if saved.show == number { Show.resumed(number, saved.guesses) } else { Show(number) }
 }
 
 pub fn keep_show(show: Show) {
-  guesses = show.guesses().map(guess => guess.to_bytes())
-  @progress.set(Progress { show: show.number, guesses })
+  @progress.set(progress_of(show))
   if not show.is_complete() { return }
   total = show.total()
   @player.change(it => it.best_total = min(total, it.best_total else total))
+}
+
+fn progress_of(show: Show) -> Progress {
+  claim result.show == show.number and show.is_saved_as(result.guesses)
+
+  Progress { show: show.number, guesses: show.saved_guesses() }
 }

@@ -35,11 +35,19 @@ pub fn Pile.from_landings(landings: [Bin]) -> Pile {
 
 // Reads a pile that was saved with a byte for each bin, and may have been tampered with since.
 pub fn Pile.from_bytes(bytes: [u8]) -> Pile? {
+  claim every pile: Pile { (result == pile) == pile.is_saved_as(bytes) }
+
   counts = bytes.map(byte => Int(byte))
   if counts.size == bin_count and counts.sum() == bead_count { Pile { counts } } else { none }
 }
 
-pub fn Pile.to_bytes(self) -> List<u8> { @counts.map(count => u8(count)) }
+pub fn Pile.to_bytes(self) -> List<u8> {
+  claim @is_saved_as(result)
+
+  @counts.map(count => u8(count))
+}
+
+pub spec fn Pile.is_saved_as(self, bytes: [u8]) -> Bool { @counts == bytes.map(byte => Int(byte)) }
 
 pub fn Pile.beads_in(self, stretch: Stretch) -> Int {
   claim result == @counts[..stretch.end].sum() - @counts[..stretch.start].sum()

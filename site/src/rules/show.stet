@@ -1,6 +1,6 @@
 // A show is five boards in a row, and its total is the sum of their scores.
 import ./board { Board, boards_for_show, boards_in_show }
-import ./humps { find_humps }
+import ./humps { find_humps, has_two_humps }
 import ./outcome { Outcome }
 import ./pile { Pile }
 import ./round { Round }
@@ -16,8 +16,41 @@ pub type Show {
 
 pub fn Show.new(number: Int) -> Show { Show { number, boards: boards_for_show(number) } }
 
+// Takes a show up again, as far as the first saved guess that's damaged.
+pub fn Show.resumed(number: Int, saved: [List<u8>]) -> Show {
+  claim result.number == number
+  claim result.outcomes.size <= saved.size and result.is_saved_as(saved[..result.outcomes.size])
+
+  // Whatever show was saved, its guesses all come back.
+  claim every before: Show {
+    if before.is_saved_as(saved) { result.guesses() == before.guesses() }
+  }
+
+  var show = Show(number)
+  for done, counts in saved {
+    invariant show.number == number and show.outcomes.size == min(done, boards_in_show)
+    invariant show.is_saved_as(saved[..show.outcomes.size])
+
+    guess = Pile.from_bytes(counts) else break
+    show.add_guess(guess)
+  }
+
+  show
+}
+
+pub fn Show.saved_guesses(self) -> List<List<u8>> {
+  claim @is_saved_as(result)
+
+  @guesses().map(guess => guess.to_bytes())
+}
+
+pub spec fn Show.is_saved_as(self, saved: [List<u8>]) -> Bool {
+  saved.size == @outcomes.size
+    and (every i in 0..saved.size { @outcomes[i].guess.is_saved_as(saved[i]) })
+}
+
 // Marks a guess at the first board that hasn't had one.
-pub fn Show.add_guess(edit self, guess: Pile) {
+fn Show.add_guess(edit self, guess: Pile) {
   board = @boards.get(@outcomes.size) else return
   @add_outcome(Outcome(guess, board))
 }
@@ -33,15 +66,36 @@ pub fn Show.round_at(self, position: Int) -> Round {
   Round.finished(@boards[position], outcome)
 }
 
-pub fn Show.guesses(self) -> List<Pile> { @outcomes.map(outcome => outcome.guess) }
+pub fn Show.guesses(self) -> List<Pile> {
+  claim result.size == @outcomes.size
+  claim every i in 0..result.size { result[i] == @outcomes[i].guess }
+
+  @outcomes.map(outcome => outcome.guess)
+}
+
 pub fn Show.is_complete(self) -> Bool { @outcomes.size == @boards.size }
-pub fn Show.total(self) -> Int { @outcomes.sum(outcome => outcome.score()) }
+
+pub fn Show.total(self) -> Int {
+  claim result == @outcomes.sum(outcome => outcome.hops.size)
+
+  @outcomes.sum(outcome => outcome.score())
+}
 
 // How often the player made a mistake, out of the boards that gave them the chance to.
 pub data Habit { key label: Text, times: Int, chances: Int }
 
 // A mistake that there was no chance of isn't mentioned.
 pub fn Show.habits(self) -> List<Habit> {
+  claim every habit in result { habit.times <= habit.chances }
+
+  // The summary too mentions a missed hump only on account of heaps that have one.
+  claim every habit in result {
+    if habit.label.contains("hump") {
+      1 <= habit.chances
+        and habit.chances == @outcomes.count(outcome => has_two_humps(outcome.heap))
+    }
+  }
+
   all = @outcomes.map(outcome => outcome.feedback)
   habits = [
     Habit {
