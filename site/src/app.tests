@@ -2,8 +2,7 @@ import test_tabs { BrowserTab, becomes_true, css, wait }
 import ./player {
   bin_x, color_at, draw, is_amber, open_game, painted_beads, play_board, watch_beads,
 }
-import ./rules/board { boards_for_show }
-import ./rules/samples { pile_at }
+import ./rules/samples { landings_of, pile_at }
 
 with test_tabs
 
@@ -38,7 +37,7 @@ test "beads flash past one at a time, over the bins that they land in" {
     }
   }
 
-  landings = boards_for_show(1)[0].landings()
+  landings = landings_of(1, 0)
   expect sightings == List.filled_by(5, i => "{i + 1} of 100 beads: {landings[i]}")
 }
 

@@ -4,6 +4,7 @@ import icons { Icon }
 import widgets/toasts
 import ./game
 import ./memory
+import ./rules/board { boards_in_show }
 import ./rules/findings { rating }
 
 pub view Finale() {
@@ -11,7 +12,7 @@ pub view Finale() {
 
   <div class="verdict">
     <h2 class="score">{@total.with_noun("hop", "hops")}</h2>
-    <p class="rating">{rating(@total.ceil_div(game.show.boards.size))}</p>
+    <p class="rating">{rating(@total.ceil_div(boards_in_show))}</p>
   </div>
   <p class="summary">
     "That's your total for all five boards."

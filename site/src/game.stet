@@ -24,6 +24,7 @@ pub live show = @play.show
 pub live position = @play.position
 pub live round = @play.round
 pub live phase = @round.phase
+pub live verdict = @round.verdict
 pub live guess = @round.sketch().to_pile()
 
 // The total of the friend whose link opened this show.

@@ -1,11 +1,12 @@
 // The show's five boards in miniature. One that has been played can be brought back for a look.
 import ./game
+import ./rules/board { boards_in_show }
 import ./rules/outcome { Outcome }
 import ./rules/pile { Pile, bin_count }
 
 pub view Lineup() {
   <nav aria-label="Boards">
-    for position in 0..game.show.boards.size { <Miniature position={position}/> }
+    for position in 0..boards_in_show { <Miniature position={position}/> }
   </nav>
 }
 

@@ -4,6 +4,7 @@ import ./finale { Finale }
 import ./game
 import ./memory
 import ./review { Review }
+import ./rules/board { boards_in_show }
 import ./rules/pile { bead_count }
 import ./rules/round { Pace }
 
@@ -15,8 +16,8 @@ pub view Panel() {
       :drawing => <Drawing/>
       :lifting => <Lifting/>
       :judged if game.is_finale => <Finale/>
-      :judged => if game.show.outcomes.get(game.position) is some(outcome) {
-        <Review outcome={outcome}/>
+      :judged => if game.verdict is some(verdict) {
+        <Review outcome={verdict.outcome} rigging={verdict.board.rigging}/>
       }
     }
   </section>
@@ -48,7 +49,7 @@ view Ready() {
   if game.position == 0 {
     <Introduction/>
   } else {
-    <h2>"Board {game.position + 1} of {game.show.boards.size}"</h2>
+    <h2>"Board {game.position + 1} of {boards_in_show}"</h2>
     <p>
       "The ramps have been moved, so forget the last heap. This one could be lopsided, narrow or split in two."
     </p>

@@ -3,17 +3,16 @@ import icons { Icon }
 import ./game
 import ./rules/findings { findings_for, rating }
 import ./rules/outcome { Outcome }
+import ./rules/rigging { Rigging }
 
-pub view Review(outcome: Outcome) {
-  live rigging = game.show.boards[game.position].rigging
-
+pub view Review(outcome: Outcome, rigging: Rigging) {
   <div class="verdict">
     <h2 class="score">{outcome.score().with_noun("hop", "hops")}</h2>
     <p class="rating">{rating(outcome.score())}</p>
   </div>
   <p>
     "That's the fewest that turn "<span class="yours">"your sketch"</span>" into "
-    <span class="real">"the real heap"</span>". {@rigging.description}"
+    <span class="real">"the real heap"</span>". {rigging.description}"
   </p>
   <div class="findings" role="group" aria-label="Feedback">
     for finding in findings_for(outcome) {

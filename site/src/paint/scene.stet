@@ -53,10 +53,10 @@ fn paint_open(pen: Pen, round: Round, verdict: Verdict, options: Options) {
     return
   }
 
-  works.paint(pen, round.board)
-  if not options.is_calm { works.paint_replay(pen, round.board, round.seconds) }
+  works.paint(pen, verdict.board)
+  if not options.is_calm { works.paint_replay(pen, verdict.board, round.seconds) }
   unveiling.paint_ending(pen, verdict)
-  spotlight.paint(pen, options.topic, round.board, verdict.outcome)
-  paint_caption(pen, round.board.rigging.title)
+  spotlight.paint(pen, options.topic, verdict.board, verdict.outcome)
+  paint_caption(pen, verdict.board.rigging.title)
   if not options.is_calm { woodwork.paint_doors(pen, ease(round.seconds, 0.0, 1.0)) }
 }

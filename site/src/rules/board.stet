@@ -14,7 +14,7 @@ pub type Board {
 }
   claim @falls.size == bead_count
 
-pub fn Board.new(rigging: Rigging, edit rng: Rng) -> Board {
+internal fn Board.new(rigging: Rigging, edit rng: Rng) -> Board {
   pegboard = Pegboard(rigging.ramps(edit rng), edit rng)
   var falls = List<Fall>()
   for _ in 0..bead_count { falls.push(pegboard.drop_bead(edit rng)) }
@@ -23,13 +23,13 @@ pub fn Board.new(rigging: Rigging, edit rng: Rng) -> Board {
 }
 
 // Where each bead lands, in the order that they fall.
-pub fn Board.landings(self) -> List<Bin> { @falls.map(fall => fall.bin) }
+internal fn Board.landings(self) -> List<Bin> { @falls.map(fall => fall.bin) }
 
 pub fn Board.heap(self) -> Pile { Pile.from_landings(@landings()) }
 
 // A show opens gently. Its other boards come from a larger deck, so that the last one can't be
 // worked out from those before it.
-pub fn boards_for_show(number: Int) -> List<Board> {
+internal fn boards_for_show(number: Int) -> List<Board> {
   claim result.size == boards_in_show
 
   var rng = random.new(number)

@@ -31,7 +31,7 @@ pub spec fn Outcome.is_marked_against(self, board: Board) -> Bool {
     })
 }
 
-pub fn Outcome.new(take guess: Pile, board: Board) -> Outcome {
+internal fn Outcome.new(take guess: Pile, board: Board) -> Outcome {
   claim result.guess == guess and result.is_marked_against(board)
 
   heap = board.heap()

@@ -22,14 +22,16 @@ const last_beat = F64(bead_count + 1)
 pub const dance_start = 2.8
 const final_pause = 0.9
 
-pub data Verdict { outcome: Outcome, dance: Dance }
+// All that was hidden, and how the guess compares with it.
+pub data Verdict { board: Board, outcome: Outcome, dance: Dance }
 
-fn Verdict.new(take outcome: Outcome) -> Verdict {
-  Verdict { dance: Dance(outcome.guess, outcome.hops), outcome }
+fn Verdict.new(take board: Board, take outcome: Outcome) -> Verdict {
+  Verdict { board, dance: Dance(outcome.guess, outcome.hops), outcome }
 }
 
 pub type Round {
-  pub readonly board: Board,
+  // The page can reach this only through the verdict, which keeps the heap hidden until then.
+  internal readonly board: Board,
   pub readonly phase: Phase = :ready,
   // There is one from the moment that the curtain starts to rise.
   pub readonly verdict: Verdict? = none,
@@ -41,23 +43,25 @@ pub type Round {
   stroke: List<Mark> = [],
 }
   claim (@verdict is not none) == (@phase is :lifting | :judged)
-  claim if @verdict is some(verdict) { verdict.outcome.is_marked_against(@board) }
+  claim if @verdict is some(verdict) {
+    identical(verdict.board, @board) and verdict.outcome.is_marked_against(@board)
+  }
   claim every method { identical(@board, old @board) }
   claim every method except [lift_curtain] { identical(@verdict, old @verdict) }
 
-pub fn Round.new(take board: Board) -> Round { Round { board } }
+internal fn Round.new(take board: Board) -> Round { Round { board } }
 
-pub fn Round.finished(take board: Board, take outcome: Outcome) -> Round {
+internal fn Round.finished(take board: Board, take outcome: Outcome) -> Round {
   proved require outcome.is_marked_against(board)
 
-  Round { verdict: Verdict(outcome), board, phase: :judged, beat: last_beat }
+  Round { verdict: Verdict(board, outcome), board, phase: :judged, beat: last_beat }
 }
 
-pub fn Round.release_beads(edit self) {
+internal fn Round.release_beads(edit self) {
   if @phase == :ready { @enter(:watching) }
 }
 
-pub fn Round.advance(edit self, seconds: F64, pace: Pace) {
+internal fn Round.advance(edit self, seconds: F64, pace: Pace) {
   @seconds += seconds
   if @phase == :watching {
     // However slow the frames are, every bead is in at least two of them.
@@ -78,6 +82,9 @@ fn Round.enter(edit self, phase: Phase) {
 pub fn Round.beads_seen(self) -> Int { (@beat.floor() + 1.0).to_int_clamped(0, bead_count) }
 
 pub fn Round.flash(self) -> Flash? {
+  claim if result is not none { @phase == :watching }
+
+  if @phase != :watching { return none }
   fall = try @board.falls.get(try @beat.floor().to_int())
   Flash { bin: fall.bin, progress: @beat.floor_mod(1.0) }
 }
@@ -88,27 +95,27 @@ pub fn Round.sketch(self) -> Sketch { @finished_strokes.with_stroke(@stroke) }
 pub fn Round.is_mid_stroke(self) -> Bool { not @stroke.is_empty() }
 pub fn Round.is_on_first_stroke(self) -> Bool { @finished_strokes.is_blank() }
 
-pub fn Round.extend_stroke(edit self, mark: Mark) {
+internal fn Round.extend_stroke(edit self, mark: Mark) {
   if @phase == :drawing { @stroke.push(mark) }
 }
 
-pub fn Round.finish_stroke(edit self) {
+internal fn Round.finish_stroke(edit self) {
   @finished_strokes = @sketch()
   @stroke.clear()
 }
 
-pub fn Round.nudge(edit self, bin: Bin, change: Int) {
+internal fn Round.nudge(edit self, bin: Bin, change: Int) {
   if @phase != :drawing { return }
   @finished_strokes.set(bin, (@finished_strokes.heights[bin] + change).clamp(0, full_height))
 }
 
-pub fn Round.wipe(edit self) {
+internal fn Round.wipe(edit self) {
   if @phase != :drawing { return }
   @finished_strokes = Sketch()
   @stroke.clear()
 }
 
-pub fn Round.lift_curtain(edit self) {
+internal fn Round.lift_curtain(edit self) {
   // Once the heap has been seen, the guess can't be changed.
   claim if old @phase != :drawing { identical(self, old self) }
 
@@ -117,20 +124,33 @@ pub fn Round.lift_curtain(edit self) {
 
   if @phase != :drawing { return }
   guess = @sketch().to_pile() else return
-  @verdict = Verdict(Outcome(guess, @board))
+  @verdict = Verdict(@board, Outcome(guess, @board))
   @phase = :lifting
   @seconds = 0.0
 }
 
-pub fn Round.skip_hops(edit self) {
+internal fn Round.skip_hops(edit self) {
   if @phase == :lifting { @enter(:judged) }
 }
 
 pub fn Round.hops_made(self) -> Int {
+  claim if @verdict is none { result == 0 }
+
   verdict = @verdict else return 0
   if @phase == :judged {
     verdict.outcome.score()
   } else {
     verdict.dance.hops_made(@seconds - dance_start)
   }
+}
+
+// Until the curtain lifts, only the bead in the slot tells one board from another.
+pub proof fn keeps_heap_hidden(round: Round, other: Board) {
+  require round.phase is :ready | :watching | :drawing
+
+  spec twin = Round { ..round, board: other }
+  claim round.verdict is none
+  claim round.beads_seen() == twin.beads_seen() and round.sketch() == twin.sketch()
+  claim round.is_mid_stroke() == twin.is_mid_stroke()
+    and round.is_on_first_stroke() == twin.is_on_first_stroke()
 }

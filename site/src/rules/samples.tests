@@ -1,4 +1,5 @@
 // Piles for the tests of several files.
+import ./board { boards_for_show }
 import ./pile { Bin, Pile, bead_count, bin_count }
 
 // The landings, from left to right, that put these counts in the bins from `first` on.
@@ -18,3 +19,5 @@ pub fn pile_from(bins: [Bin]) -> Pile {
   if bins.is_empty() { return pile_at(8, [100]) }
   Pile.from_landings(List.filled_by(bead_count, i => bins[i % bins.size]))
 }
+
+pub fn landings_of(show: Int, board: Int) -> List<Bin> { boards_for_show(show)[board].landings() }

@@ -7,7 +7,7 @@ import ./round { Round }
 
 pub type Show {
   pub readonly number: Int,
-  pub readonly boards: List<Board>,
+  internal readonly boards: List<Board>,
   pub readonly outcomes: List<Outcome> = [],
 }
   claim @outcomes.size <= @boards.size and @boards.size == boards_in_show
@@ -61,7 +61,7 @@ internal fn Show.add_outcome(edit self, take outcome: Outcome) {
   @outcomes.push(outcome)
 }
 
-pub fn Show.round_at(self, position: Int) -> Round {
+internal fn Show.round_at(self, position: Int) -> Round {
   outcome = @outcomes.get(position) else return Round(@boards[position])
   Round.finished(@boards[position], outcome)
 }
