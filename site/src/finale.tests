@@ -60,6 +60,11 @@ test "a damaged guess or a garbled link is ignored" {
   expect tab.is_visible("Board 2 of 5") and tab.count(css(".challenge")) == 0
 }
 
+test "a friend's total isn't set against a show that their link doesn't name" {
+  tab = resume_with([bell().to_bytes()], each("/?show=x&beat=250", "/?beat=250"))
+  expect tab.is_visible("Board 2 of 5") and tab.count(css(".challenge")) == 0
+}
+
 test "a worse total doesn't replace the best one" {
   set_time_limit(120s)
   tab = resume_with(List.filled(4, bell().to_bytes()), "/")

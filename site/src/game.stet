@@ -28,7 +28,11 @@ pub live verdict = @round.verdict
 pub live guess = @round.sketch().to_pile()
 
 // The total of the friend whose link opened this show.
-pub live rival_total = router.query("beat")?.parse_digits(10)
+pub live rival_total = if router.query("show")?.to_int() == @show.number {
+  router.query("beat")?.parse_digits(10)
+} else {
+  none
+}
 
 fn fresh_number() -> Int { Random.below(1_000_000) }
 
