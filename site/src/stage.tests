@@ -78,3 +78,12 @@ test "if the curtain lifts in mid-stroke, the pile that was showing is marked an
   tab.click("Board 1, 870 hops")
   expect tab.name_of(css("canvas")).ends_with("Your sketch: {counts}.")
 }
+
+test "a reload starts an unfinished board over, and keeps no guess at it" {
+  set_time_limit(120s)
+  tab = ready_to_draw()
+  draw(tab, [(16, 100)])
+  tab.reload()
+  expect tab.is_visible("Drop the beads") and tab.is_disabled("Board 1, not played")
+  expect tab.name_of(css("canvas")).starts_with("A cabinet with closed doors")
+}

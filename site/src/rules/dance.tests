@@ -27,3 +27,12 @@ test "each spare bead fills one gap, and the hops shown add up to the score" (
   expect dance.hops_made(0.0) == 0
   expect dance.is_over(10.0) and dance.hops_made(10.0) == hops.size
 }
+
+test "no bead comes to rest before the one below it" (a: List<Bin>, b: List<Bin>) {
+  guess = pile_from(a)
+  journeys = Dance(guess, fewest_hops(guess, pile_from(b))).journeys
+  for upper in journeys {
+    below = Spot { ..upper.goal(), level: upper.goal().level - 1 }
+    expect journeys.all(lower => lower.goal() != below or lower.end() <= upper.end() + 0.001)
+  }
+}

@@ -44,6 +44,23 @@ test "a guess at a single hump is judged by its valleys, its place and its width
   expect judge_shape(pile_at(6, [15, 20, 30, 20, 15]), bell()) == :close
 }
 
+test "a valley is mentioned once it's six beads off, and a dip counts once it's three deep" {
+  expect judge_shape(pile_at(2, [2, 2, 2, 2, 2, 3, 3, 84]), twins()) is :blurred_humps(_)
+  expect not judge_shape(pile_at(2, [2, 2, 2, 2, 2, 2, 3, 85]), twins()).is_about_humps()
+  expect judge_shape(twins(), pile_at(8, [6, 94])) is :false_valley(_)
+  expect judge_shape(twins(), pile_at(8, [5, 95])) == :too_wide
+  expect judge_shape(pile_at(4, [10, 10, 10, 9, 9, 12, 20, 20]), twins()) is :blurred_humps(_)
+  expect judge_shape(pile_at(4, [10, 10, 10, 9, 8, 13, 20, 20]), twins()) is :both_humps(_)
+}
+
+test "a width is wrong once one pile is over a quarter wider than the other" {
+  narrow = pile_at(7, [20, 60, 20])
+  expect judge_shape(pile_at(7, [25, 50, 25]), narrow) == :close
+  expect judge_shape(pile_at(7, [26, 48, 26]), narrow) == :too_wide
+  expect judge_shape(narrow, pile_at(7, [25, 50, 25])) == :close
+  expect judge_shape(narrow, pile_at(7, [26, 48, 26])) == :too_narrow
+}
+
 test "outliers loom too large once five extra beads are drawn among them" {
   expect fringes(bell()) == [Stretch { start: 0, end: 6 }, Stretch { start: 11, end: 17 }]
   expect judge_outliers(pile_at(5, [7, 10, 20, 27, 20, 10, 6]), bell()) == :inflated

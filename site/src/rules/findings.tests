@@ -44,3 +44,38 @@ test "a perfect guess has no faults" (number: u16) {
     expect not findings_for(outcome).any(finding => finding.is_fault)
   }
 }
+
+// The first heap of show 1 is 2 8 15 22 19 16 8 8 2 from bin 3. Its center is at 6.8, and that of
+// its last ten at 6.2.
+fn words_for(guess: Pile) -> List<Text> {
+  findings_for(Outcome(guess, boards_for_show(1)[0])).map(finding => {
+    mark = if finding.is_fault { "✗" } else { "✓" }
+    "{mark} {finding.title}. {finding.detail}"
+  })
+}
+
+test "a good likeness is praised, and a spike is told what it left out" {
+  expect words_for(pile_at(3, [4, 8, 12, 16, 20, 16, 12, 8, 4])) == [
+    "✓ You caught the broad shape. Its center and its width were both about right.",
+    "✓ The outliers didn't loom large. 4 beads strayed to the outskirts, where you drew 8.",
+    "✓ The last ten beads didn't sway you. They fell 0.6 bins to the left on average, but you didn't chase them.",
+  ]
+  expect words_for(pile_at(7, [100]))[..2] == [
+    "✗ You drew it too narrow. Your average bead was 0.0 bins from its center, against 1.5 bins in the heap.",
+    "✗ The outliers slipped your mind. 4 beads strayed to the outskirts, where you drew 0.",
+  ]
+  expect words_for(pile_at(9, [100]))[0]
+    == "✗ You drew it too far right. Your center was 2.2 bins from the real one."
+}
+
+test rating {
+  1   => "Uncanny"
+  25  => "Uncanny"
+  26  => "Sharp-eyed"
+  50  => "Sharp-eyed"
+  51  => "A good likeness"
+  90  => "A good likeness"
+  91  => "A little hazy"
+  160 => "A little hazy"
+  161 => "The beads fooled you"
+}

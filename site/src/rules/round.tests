@@ -19,3 +19,16 @@ test "every bead flashes by in order, at any pace and frame rate" (pace: Pace, f
   expect seen == round.board.landings()
   expect round.phase == :drawing and round.flash() is none
 }
+
+test "however slow the frames are, each bead is in two of them" (pace: Pace) {
+  var round = new_round(), frames = List.filled(bead_count, 0)
+  round.release_beads()
+  while round.phase == :watching {
+    round.advance(5.0, pace)
+    if round.flash() is not none { frames[round.beads_seen() - 1] += 1 }
+  }
+
+  expect frames.all(count => count == 2)
+}
+
+expect Pace.slow.beads_a_second < Pace.steady.beads_a_second < Pace.quick.beads_a_second
