@@ -11,7 +11,11 @@ pub type Sketch { pub readonly heights: List<Height> }
 
 pub fn Sketch.new() -> Sketch { Sketch { heights: List<Height>.filled(bin_count, 0) } }
 
-pub fn Sketch.is_blank(self) -> Bool { @heights.all(height => height == 0) }
+pub fn Sketch.is_blank(self) -> Bool {
+  claim result == (@heights.sum() == 0)
+
+  @heights.all(height => height == 0)
+}
 
 pub fn Sketch.set(edit self, bin: Bin, height: Height) { @heights[bin] = height }
 
