@@ -41,11 +41,6 @@ pub fn beads_on_fringes(pile: Pile, heap: Pile) -> Int {
 
   stretches = fringes(heap)
   proof adds_up_by_bin(pile.counts, heap.counts, stretches, bin_count)
-  proof sum_same(
-    stretches,
-    fringe => pile.beads_in(fringe),
-    fringe => beads_before(pile.counts, fringe, bin_count),
-  )
   stretches.sum(fringe => pile.beads_in(fringe))
 }
 
