@@ -17,31 +17,40 @@ It's written in Stet, whose pages are experimental. It has only been tried in Ch
 
 ## The rules, and what's proved
 
+The proofs stop at the values that the page is given. No proof says what a view or the canvas does with them.
+
+- **The heap stays hidden until the curtain lifts,** and so do the ramps. All that shows of them is the bead in the slot, and its note. It's proved that a board has no verdict or score until its curtain is lifted on a sketch, and the compiler stops the views and the painters from reading a board except through its verdict. That the page doesn't leak the heap some other way, such as by adding up the flashes, is only tested.
 - **A sketch becomes exactly as many beads as fell.** Every sketch that isn't blank makes a pile of 100, and each bin is less than one bead from its share of the line's height. The heap that it's marked against has the 100 beads that fell, each in the bin where it landed.
+- **The pile that's marked, saved and totaled is the one that the sketch made.** Lifting the curtain adds that pile to the show, as its guess at the board in the cabinet, and the two always hold the same marking. Nothing changes a show's guess after that, and its total is the sum of its scores. What's made for saving holds just those guesses, and reads back as them. That it reaches the browser's storage, and that a show's number gives the same boards again, is only tested.
 - **The score is the fewest one-bin moves.** The hops that are counted turn the guess into the heap without ever taking from an empty bin, and no shorter list of hops does.
-- **A missed second hump is mentioned only if the heap has one.** That's proved of a board's verdict on the shape, and of the headline that words it. A heap has two humps if two pairs of neighboring bins hold at least ten beads each, and a pair between them holds at most half as many as either. This goes by the beads that fell, and not by the ramps.
+- **A missed second hump is mentioned only if the heap has one.** That's proved of a board's verdict, of its three headlines, and of a show's habits. A heap has two humps if two pairs of neighboring bins hold at least ten beads each, and a pair between them, the valley, holds at most half as many as either. This goes by the beads that fell, and not by the ramps.
+- **The side and the bins that are named hold that hump,** and the sketch has under a third of the beads that fell in them. The sentence gives that side and both counts. Bins that are called a valley do lie between two humps: the sketch's if it dug too deep, and otherwise the heap's.
+- **A hump that's left out is called missed,** if the sketch has under a third of the beads on one side of each of the heap's valleys.
+- **Outliers** are the outermost beads, up to eight on each side, in bins that hold at most four. If an empty bin cuts any off from the heap, only those count. They loomed too large if the sketch has five more beads there, and half as many again. "There" runs from the wall to the last such bin, or to the empty one. They slipped your mind if at least three fell, and the sketch has under a third as many.
+- **The last ten** may have loomed too large if their center is 0.4 bins or more to one side of the heap's, and the sketch's is 0.25 or more to the same side. Both this verdict and that on outliers are proved to follow their rules exactly, and each gets its "loomed too large" headline just when it should. One sketch can't show why it was drawn that way, so the two are only signs.
+- A sketch that's judged too far to one side is 0.6 bins or more that way, and one that's judged too wide or too narrow is wider or narrower. Measuring the width is only tested.
 - A perfect guess is blamed for nothing.
 
 ## What's only tested
 
+- That two different boards look alike until the curtain lifts. site/src/hidden.tests makes the same moves on both, and at five moments compares the page's words and labels, the canvas's description, and every pixel of a shrunken canvas. It leaves out the slot while a bead is in it, and could miss a very small mark.
 - How beads fall, that each one flashes by in order, and which shapes the ramps tend to make.
 - Turning a pointer's stroke or the keys into heights.
-- That the animation plays the counted hops, and that the canvas and the page show the right beads and figures.
-- That a hump which was missed does get mentioned, the rest of the feedback and its wording, and a show's total and habits.
-- Pausing, saving, links and the fit on a phone.
+- That the animation plays the counted hops, and that the canvas and the page show the right beads and figures, and tint the bins of a missed hump.
+- Which other verdict on the shape is chosen, the rest of the wording, the ratings, how often each habit is counted, and the best total.
+- Pausing, storage, links and the fit on a phone.
 
-The notes' pitches are tested, but nothing listens to the sound itself.
+The notes' pitches are tested, but nothing listens to the sound itself. It's checked at run time that the board which is brought on has been played, or is the next.
 
 ## Other rules
 
-- **Outliers** are the outermost beads on each side, up to eight of them, in bins that hold at most four. If an empty bin cuts any off from the heap, only those count. They loomed too large if the sketch has five more beads there, and half as many again.
-- **The last ten** may have loomed too large if their center is 0.4 bins or more to one side of the heap's, and the sketch's is 0.25 or more to the same side. One sketch can't show why it was drawn that way, so these two findings are only signs.
 - The beads wait while the tab is hidden or the help is open.
 - A guess is final once the curtain starts to rise. A reload keeps the tab's guesses, and starts an unfinished board over. The pace, the sound switch and the best total are kept in the browser.
-- Nothing stops someone from replaying a show or editing the total in a link.
+- A friend's total is shown only with the show that their link names.
+- Nothing stops someone from replaying a show, working out its heaps from its number, or editing the total in a link.
 
 ## The code
 
-site/src/rules has the rules, with no vars or views, and site/src/paint draws the canvas. game.stet has the state, memory.stet has what's saved, and the files beside them have the views, the keys and the sound.
+site/src/rules has the rules, with no vars or views, and site/src/paint draws the canvas. game.stet has the state, memory.stet has what's saved, and the files beside them have the views, the keys and the sound. Every move goes through rules/play.stet, which holds a show and its round together. What would give a heap away is `internal` to the rules, or is limited in package.stet.
 
 It uses Stet's look, icons, dialog, toasts, tooltips and shortcuts. The findings and the boards aren't `tabs`, since all three findings are read together, and a board can only be picked between rounds. The habits aren't a `data_table`, since they're three sentences with nothing to sort or filter.
