@@ -87,3 +87,10 @@ test "two tabs keep their own guesses, and share the better of their totals" {
   expect tabs[0].has_text(css(".summary"), "Your best is 899.")
   expect tabs[1].has_text(css(".summary"), "It's your best yet.")
 }
+
+// A test can't serve the page from a folder, so a name at the top of the site stands in for one.
+test "five new boards drop the link's query, and keep the page's path" {
+  tab = resume_with(List.filled(5, bell().to_bytes()), "/heap?show=1&beat=900")
+  tab.click("Five new boards")
+  expect tab.address() == "/heap"
+}
