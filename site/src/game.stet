@@ -88,7 +88,9 @@ pub fn start_new_show() {
   @play = Play(Show(fresh_number()))
   memory.keep_show(@show)
   bring_on(0)
-  router.replace("/")
+
+  // This drops a link's query. It names no path, since the page may be served from any folder.
+  router.replace("?")
 }
 
 pub fn bring_on(board: Int) {
