@@ -20,9 +20,7 @@ fn lit_bins(tab: BrowserTab) -> List<Int> {
   List.filled_by(17, bin => bin).filter(bin => is_amber(color_at(tab, bin_x(bin), 413)))
 }
 
-test "beads flash past one at a time, over the bins that they land in" {
-  set_time_limit(120s)
-  tab = open_game("/?show=1")
+fn first_five_flashes(tab: BrowserTab) -> List<Text> {
   tab.set_frame_rate(60)
   wait(1s)
   tab.click("Drop the beads")
@@ -37,8 +35,22 @@ test "beads flash past one at a time, over the bins that they land in" {
     }
   }
 
+  sightings
+}
+
+test "beads flash past one at a time, over the bins that they land in" {
+  set_time_limit(120s)
+  sightings = first_five_flashes(open_game("/?show=1"))
   landings = landings_of(1, 0)
   expect sightings == List.filled_by(5, i => "{i + 1} of 100 beads: {landings[i]}")
+}
+
+test "a reload before the first guess brings back the same beads" {
+  set_time_limit(5m)
+  tab = open_game("/")
+  sightings = first_five_flashes(tab)
+  tab.reload()
+  expect sightings.size == 5 and first_five_flashes(tab) == sightings
 }
 
 test "no bead falls while the tab is hidden" {
