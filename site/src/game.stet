@@ -8,7 +8,9 @@ import ./rules/show { Show }
 import ./rules/sketch { Mark }
 import ./sound
 
-var play = Play(memory.recall_show(router.query("show")?.to_int()) else Show(fresh_number()))
+live linked_show = router.query("show")?.to_int()
+
+var play = Play(memory.recall_show(@linked_show) else Show(fresh_number()))
 pub var is_finale = @play.show.is_complete()
 
 // The game waits while the help covers it.
@@ -28,10 +30,16 @@ pub live verdict = @round.verdict
 pub live guess = @round.sketch().to_pile()
 
 // The total of the friend whose link opened this show.
-pub live rival_total = if router.query("show")?.to_int() == @show.number {
+pub live rival_total = if @linked_show == @show.number {
   router.query("beat")?.parse_digits(10)
 } else {
   none
+}
+
+// From the first bead on, a reload would bring back the show that's on the page, with its guesses.
+tested claim if @phase != :ready {
+  (@linked_show else memory.own_show) == @show.number
+    and memory.guesses_at(@show.number) == @show.saved_guesses()
 }
 
 fn fresh_number() -> Int { Random.below(1_000_000) }

@@ -15,6 +15,7 @@ live progress = storage.slot("progress", Progress {}, area: :session, shows_noti
 pub live pace = Pace.from_name(@player.value.pace) else Pace.steady
 pub live is_muted = @player.value.is_muted
 pub live best_total = @player.value.best_total
+pub live own_show = @progress.value.show
 
 pub fn toggle_sound() { @player.change(it => it.is_muted = not it.is_muted) }
 pub fn choose_pace(choice: Pace) { @player.change(it => it.pace = choice.name) }
@@ -22,9 +23,14 @@ pub fn choose_pace(choice: Pace) { @player.change(it => it.pace = choice.name) }
 // The show that a link asks for, or else the one that this tab was playing, with its guesses so
 // far.
 pub fn recall_show(wanted: Int?) -> Show? {
-  saved = @progress.value
-  number = wanted else try saved.show
-  if saved.show == number { Show.resumed(number, saved.guesses) } else { Show(number) }
+  number = wanted else try @own_show
+  Show.resumed(number, guesses_at(number))
+}
+
+pub fn guesses_at(number: Int) -> List<List<u8>> { @progress.value.guesses_at(number) }
+
+fn Progress.guesses_at(self, number: Int) -> List<List<u8>> {
+  if @show == number { @guesses } else { [] }
 }
 
 pub fn keep_show(show: Show) {
