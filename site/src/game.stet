@@ -42,6 +42,10 @@ tested claim if @phase != :ready {
     and memory.guesses_at(@show.number) == @show.saved_guesses()
 }
 
+task keep_first_show {
+  if @linked_show is none and memory.own_show is none { memory.keep_show(@show) }
+}
+
 fn fresh_number() -> Int { Random.below(1_000_000) }
 
 pub fn set_paused(wanted: Bool) { @is_paused = wanted }
