@@ -34,14 +34,20 @@ fn Progress.guesses_at(self, number: Int) -> List<List<u8>> {
 }
 
 pub fn keep_show(show: Show) {
-  @progress.set(progress_of(show))
+  @progress.change(it => it.keep(show))
   if not show.is_complete() { return }
   total = show.total()
   @player.change(it => it.best_total = min(total, it.best_total else total))
 }
 
-fn progress_of(show: Show) -> Progress {
-  claim result.show == show.number and show.is_saved_as(result.guesses)
+fn Progress.keep(edit self, show: Show) {
+  claim show.is_saved_as(@guesses_at(show.number))
 
-  Progress { show: show.number, guesses: show.saved_guesses() }
+  // Playing one show never costs another its guesses.
+  claim every other: Int {
+    if other != show.number { @guesses_at(other) == old @guesses_at(other) }
+  }
+
+  @show = show.number
+  @guesses = show.saved_guesses()
 }
