@@ -4,13 +4,12 @@ import ./memory
 import ./rules/findings { Topic }
 import ./rules/pile { Bin, bin_count }
 import ./rules/play { Play }
-import ./rules/show { Show }
 import ./rules/sketch { Mark }
 import ./sound
 
 live linked_show = router.query("show")?.to_int()
 
-var play = Play(memory.recall_show(@linked_show) else Show(fresh_number()))
+var play = Play(memory.recall_show(@linked_show else memory.own_show else fresh_number()))
 pub var is_finale = @play.show.is_complete()
 
 // The game waits while the help covers it.
@@ -43,7 +42,7 @@ tested claim if @phase != :ready {
 }
 
 task keep_first_show {
-  if @linked_show is none and memory.own_show is none { memory.keep_show(@show) }
+  if @linked_show is none and memory.own_show is none { memory.adopt_show(@show.number) }
 }
 
 fn fresh_number() -> Int { Random.below(1_000_000) }
@@ -97,8 +96,8 @@ pub fn go_on() {
 
 pub fn start_new_show() {
   if not accept_press() { return }
-  @play = Play(Show(fresh_number()))
-  memory.keep_show(@show)
+  @play = Play(memory.recall_show(fresh_number()))
+  memory.adopt_show(@show.number)
   bring_on(0)
 
   // This drops a link's query. It names no path, since the page may be served from any folder.

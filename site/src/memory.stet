@@ -5,11 +5,18 @@ import ./rules/round { Pace }
 import ./rules/show { Show }
 
 data Player is Json { pace: Text = "steady", is_muted: Bool = false, best_total: Int? = none }
-data Progress is Json { show: Int? = none, guesses: List<List<u8>> = [] }
+
+// `show` is the tab's own, which it opens when no link names another. The guesses at any other show
+// are kept by its number.
+data Progress is Json {
+  show: Int? = none,
+  guesses: List<List<u8>> = [],
+  others: Map<Int, List<List<u8>>> = Map(),
+}
 
 live player = storage.slot("player", Player {}, shows_notice: false)
 
-// Each tab has a show of its own, so opening a friend's link doesn't disturb one that's under way.
+// Each tab keeps its own guesses, so that two tabs can't disturb each other.
 live progress = storage.slot("progress", Progress {}, area: :session, shows_notice: false)
 
 pub live pace = Pace.from_name(@player.value.pace) else Pace.steady
@@ -20,18 +27,10 @@ pub live own_show = @progress.value.show
 pub fn toggle_sound() { @player.change(it => it.is_muted = not it.is_muted) }
 pub fn choose_pace(choice: Pace) { @player.change(it => it.pace = choice.name) }
 
-// The show that a link asks for, or else the one that this tab was playing, with its guesses so
-// far.
-pub fn recall_show(wanted: Int?) -> Show? {
-  number = wanted else try @own_show
-  Show.resumed(number, guesses_at(number))
-}
-
+pub fn recall_show(number: Int) -> Show { Show.resumed(number, guesses_at(number)) }
 pub fn guesses_at(number: Int) -> List<List<u8>> { @progress.value.guesses_at(number) }
 
-fn Progress.guesses_at(self, number: Int) -> List<List<u8>> {
-  if @show == number { @guesses } else { [] }
-}
+pub fn adopt_show(number: Int) { @progress.change(it => it.adopt(number)) }
 
 pub fn keep_show(show: Show) {
   @progress.change(it => it.keep(show))
@@ -40,14 +39,28 @@ pub fn keep_show(show: Show) {
   @player.change(it => it.best_total = min(total, it.best_total else total))
 }
 
+fn Progress.guesses_at(self, number: Int) -> List<List<u8>> {
+  if @show == number { @guesses } else { @others.get(number) else [] }
+}
+
+fn Progress.adopt(edit self, number: Int) {
+  claim @show == number
+  claim every any_show: Int { @guesses_at(any_show) == old @guesses_at(any_show) }
+
+  if @show is some(former) { @others[former] = @guesses }
+  @guesses = @others.swap_remove(number) else []
+  @show = number
+}
+
 fn Progress.keep(edit self, show: Show) {
   claim show.is_saved_as(@guesses_at(show.number))
 
-  // Playing one show never costs another its guesses.
+  // Playing one show never costs another its guesses, or its place as the tab's own.
+  claim @show == old @show
   claim every other: Int {
     if other != show.number { @guesses_at(other) == old @guesses_at(other) }
   }
 
-  @show = show.number
-  @guesses = show.saved_guesses()
+  saved = show.saved_guesses()
+  if @show == show.number { @guesses = saved } else { @others[show.number] = saved }
 }
