@@ -1,5 +1,5 @@
 import test_tabs { css }
-import ./player { play_board, resume_with }
+import ./player { play_board, resume_with, save_guesses }
 import ./rules/samples { pile_at }
 
 with test_tabs
@@ -14,4 +14,13 @@ test "playing a friend's link doesn't erase the show that the tab had under way"
   expect tab.texts(css("nav button")) == ["28 hops", "82 hops", "210 hops", "4", "5"]
   tab.forward()
   expect tab.texts(css("nav button")) == ["1,136 hops", "2", "3", "4", "5"]
+}
+
+// Back can restore a page just as it was left, after a later page in the tab has played on. The
+// restored page then hears of what was saved meanwhile, as it does here.
+test "a page that Back restores doesn't offer a second guess at a board" {
+  tab = resume_with([bell()], "/")
+  save_guesses(tab, List.filled(2, bell()))
+  expect tab.texts(css("nav button")) == ["28 hops", "82 hops", "3", "4", "5"]
+  expect tab.is_visible("Board 3 of 5")
 }

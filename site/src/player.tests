@@ -14,9 +14,13 @@ pub fn open_game(address: Str) -> BrowserTab {
 // Opens a tab that has made these guesses at show 1.
 pub fn resume_with(guesses: List<List<u8>>, address: Str) -> BrowserTab {
   tab = open_game("/")
-  tab.store(:session, "progress", json.fill(`{"show": 1, "guesses": ?}`, guesses))
+  save_guesses(tab, guesses)
   tab.visit(address)
   tab
+}
+
+pub fn save_guesses(tab: BrowserTab, guesses: List<List<u8>>) {
+  tab.store(:session, "progress", json.fill(`{"show": 1, "guesses": ?}`, guesses))
 }
 
 pub fn color_at(tab: BrowserTab, x: Int, y: Int) -> TestColor {
