@@ -1,5 +1,6 @@
-import test_tabs { css }
-import ./player { play_board, resume_with, save_guesses }
+import json
+import test_tabs { css, wait }
+import ./player { draw, play_board, resume_with, save_guesses, watch_beads }
 import ./rules/samples { pile_at }
 
 with test_tabs
@@ -23,4 +24,32 @@ test "a page that Back restores doesn't offer a second guess at a board" {
   save_guesses(tab, List.filled(2, bell()))
   expect tab.texts(css("nav button")) == ["28 hops", "82 hops", "3", "4", "5"]
   expect tab.is_visible("Board 3 of 5")
+}
+
+type Leaving = ready | reviewing | drawing
+type Meanwhile = one_more_guess | finished | new_show
+
+test "wherever a page was left, and whatever was played since, it comes back as a reload would" {
+  set_time_limit(10m)
+  tab = resume_with([bell()], "/")
+  match each(Leaving.all) {
+    :ready => {}
+    :reviewing => tab.click("Board 1, 28 hops")
+    :drawing => {
+      watch_beads(tab)
+      draw(tab, [(16, 100)])
+    }
+  }
+
+  match each(Meanwhile.all) {
+    :one_more_guess => save_guesses(tab, List.filled(2, bell()))
+    :finished => save_guesses(tab, List.filled(5, bell()))
+    :new_show =>
+      tab.store(:session, "progress", json.fill(`{"show": 2, "others": {"1": ?}}`, [bell()]))
+  }
+
+  wait(1s)
+  restored = tab.texts(css("nav button, .summary"))
+  tab.reload()
+  expect restored.has("28 hops") and restored == tab.texts(css("nav button, .summary"))
 }
