@@ -4,6 +4,7 @@ import ./memory
 import ./rules/findings { Topic }
 import ./rules/pile { Bin, bin_count }
 import ./rules/play { Play }
+import ./rules/show { Show }
 import ./rules/sketch { Mark }
 import ./sound
 
@@ -41,8 +42,25 @@ tested claim if @phase != :ready {
     and memory.guesses_at(@show.number) == @show.saved_guesses()
 }
 
-task keep_first_show {
-  if @linked_show is none and memory.own_show is none { memory.adopt_show(@show.number) }
+// A show that no link names is the tab's own, so that a reload finds it.
+task adopt_show {
+  run while @linked_show is none and memory.own_show != @show.number
+
+  memory.adopt_show(@show.number)
+}
+
+// Back can restore this page as it was left, after a later one in the tab has made more guesses.
+task catch_up {
+  restart on memory.guesses_at(@show.number)
+
+  saved = memory.recall_show(@show.number)
+  if saved.outcomes.size > @show.outcomes.size { open_show(saved) }
+}
+
+fn open_show(take opened: Show) {
+  @play = Play(opened)
+  bring_on(@position)
+  @is_finale = @show.is_complete()
 }
 
 fn fresh_number() -> Int { Random.below(1_000_000) }
@@ -96,9 +114,7 @@ pub fn go_on() {
 
 pub fn start_new_show() {
   if not accept_press() { return }
-  @play = Play(memory.recall_show(fresh_number()))
-  memory.adopt_show(@show.number)
-  bring_on(0)
+  open_show(memory.recall_show(fresh_number()))
 
   // This drops a link's query. It names no path, since the page may be served from any folder.
   router.replace("?")

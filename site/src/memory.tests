@@ -1,5 +1,5 @@
 import json
-import test_tabs { css, wait }
+import test_tabs { BrowserTab, css }
 import ./player { draw, play_board, resume_with, save_guesses, watch_beads }
 import ./rules/samples { pile_at }
 
@@ -9,7 +9,8 @@ fn bell() -> List<u8> { pile_at(3, [4, 8, 12, 16, 20, 16, 12, 8, 4]).to_bytes() 
 
 test "playing a friend's link doesn't erase the show that the tab had under way" {
   set_time_limit(120s)
-  tab = resume_with(List.filled(3, bell()), "/?show=2&beat=250")
+  tab = resume_with(List.filled(3, bell()), "/")
+  tab.visit("/?show=2&beat=250")
   play_board(tab, [(16, 100)])
   tab.back()
   expect tab.texts(css("nav button")) == ["28 hops", "82 hops", "210 hops", "4", "5"]
@@ -17,11 +18,15 @@ test "playing a friend's link doesn't erase the show that the tab had under way"
   expect tab.texts(css("nav button")) == ["1,136 hops", "2", "3", "4", "5"]
 }
 
-// Back can restore a page just as it was left, after a later page in the tab has played on. The
-// restored page then hears of what was saved meanwhile, as it does here.
+// Back can restore a page just as it was left, after a later page in the tab has played on, and its
+// slots then read their storage again. A test's Back always reloads, but a write to the same key in
+// another area makes a slot read again too.
+fn restore(tab: BrowserTab) { tab.store(:local, "progress", "") }
+
 test "a page that Back restores doesn't offer a second guess at a board" {
   tab = resume_with([bell()], "/")
   save_guesses(tab, List.filled(2, bell()))
+  restore(tab)
   expect tab.texts(css("nav button")) == ["28 hops", "82 hops", "3", "4", "5"]
   expect tab.is_visible("Board 3 of 5")
 }
@@ -45,10 +50,10 @@ test "wherever a page was left, and whatever was played since, it comes back as 
     :one_more_guess => save_guesses(tab, List.filled(2, bell()))
     :finished => save_guesses(tab, List.filled(5, bell()))
     :new_show =>
-      tab.store(:session, "progress", json.fill(`{"show": 2, "others": {"1": ?}}`, [bell()]))
+      tab.store(:session, "progress", json.fill(`{"show": 2, "others": [[1, ?]]}`, [bell()]))
   }
 
-  wait(1s)
+  restore(tab)
   restored = tab.texts(css("nav button, .summary"))
   tab.reload()
   expect restored.has("28 hops") and restored == tab.texts(css("nav button, .summary"))

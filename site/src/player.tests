@@ -1,21 +1,26 @@
 // What a player does and sees, for the page tests. Places on the canvas are written out here, and
 // not taken from the code that paints it.
 import json
-import test_tabs { BrowserTab, TestColor, becomes_true, css, open_tab, wait }
+import test_tabs { BrowserTab, TestColor, becomes_true, css, open_blank_tab, wait }
 
 // In a window of this size, a unit of the canvas is one pixel.
-pub fn open_game(address: Str) -> BrowserTab {
-  tab = open_tab(address)
+fn visit_game(tab: BrowserTab, address: Str) {
+  tab.visit(address)
   tab.resize(1280, 872)
   tab.set_frame_rate(4)
+}
+
+pub fn open_game(address: Str) -> BrowserTab {
+  tab = open_blank_tab()
+  visit_game(tab, address)
   tab
 }
 
 // Opens a tab that has made these guesses at show 1.
 pub fn resume_with(guesses: List<List<u8>>, address: Str) -> BrowserTab {
-  tab = open_game("/")
+  tab = open_blank_tab()
   save_guesses(tab, guesses)
-  tab.visit(address)
+  visit_game(tab, address)
   tab
 }
 
