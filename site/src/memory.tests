@@ -58,3 +58,12 @@ test "wherever a page was left, and whatever was played since, it comes back as 
   tab.reload()
   expect restored.has("28 hops") and restored == tab.texts(css("nav button, .summary"))
 }
+
+test "the player is told if a guess or a setting can't be saved" {
+  set_time_limit(120s)
+  tab = resume_with([], "/")
+  tab.set_storage_full(true)
+  expect not tab.screen().contains("save")
+  if each(true, false) { play_board(tab, [(16, 100)]) } else { tab.click("Slow") }
+  expect tab.screen().contains("save")
+}
