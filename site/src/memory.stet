@@ -14,10 +14,10 @@ data Progress is Json {
   others: Map<Int, List<List<u8>>> = Map(),
 }
 
-live player = storage.slot("player", Player {}, shows_notice: false)
+live player = storage.slot("player", Player {})
 
 // Each tab keeps its own guesses, so that two tabs can't disturb each other.
-live progress = storage.slot("progress", Progress {}, area: :session, shows_notice: false)
+live progress = storage.slot("progress", Progress {}, area: :session)
 
 pub live pace = Pace.from_name(@player.value.pace) else Pace.steady
 pub live is_muted = @player.value.is_muted
