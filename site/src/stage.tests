@@ -1,5 +1,5 @@
 import test_tabs { BrowserTab, css, wait }
-import ./player { bin_x, draw, is_blue, open_game, painted_beads, watch_beads }
+import ./player { bin_x, draw, is_blue, open_game, painted_beads, resume_with, watch_beads }
 import ./rules/samples { pile_at }
 
 with test_tabs
@@ -46,6 +46,24 @@ test "the arrow keys draw" {
   expect tab.is_disabled("Lift the curtain")
   tab.press("up")
   expect tab.is_visible("Bin 6 has 100 beads.")
+}
+
+// No sketch whose heights are all whole steps makes this heap, which is the last of show 1.
+test "with shift, the arrow keys take steps that are fine enough for a perfect score" {
+  set_time_limit(5m)
+  tab = resume_with(List.filled(4, pile_at(8, [100]).to_bytes()), "/")
+  watch_beads(tab)
+  for count in [2, 11, 23, 36, 20, 7, 1] {
+    steps = (count + 2) / 5
+    for _ in 0..steps { tab.press("up") }
+    for _ in 5 * steps..count { tab.press("shift+up") }
+    for _ in count..5 * steps { tab.press("shift+down") }
+    tab.press("right")
+  }
+
+  tab.press("enter")
+  wait(5s)
+  expect tab.texts(css(".verdict")) == ["0 hops Perfect"]
 }
 
 test "a second finger leaves no mark, and an interrupted stroke keeps what it drew" {
