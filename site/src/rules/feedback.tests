@@ -35,6 +35,12 @@ test "two humps that are drawn in the wrong place weren't missed" {
   expect judge_shape(pile_at(1, [5, 10, 10, 5, 0, 0, 10, 25, 25, 10]), twins()) == :shifted(:left)
 }
 
+test "two humps with an empty bin between them weren't blurred into one, though one is small" {
+  heap = pile_at(1, [1, 8, 8, 2, 2, 1, 0, 0, 4, 20, 21, 19, 11, 3])
+  guess = pile_at(1, [2, 3, 3, 2, 1, 0, 1, 6, 19, 24, 22, 13, 4])
+  expect not judge_shape(guess, heap).is_missed_hump()
+}
+
 test "a guess at a single hump is judged by its valleys, its place and its width" {
   expect judge_shape(bell(), bell()) == :exact
   expect judge_shape(twins(), bell()) == :false_valley(Stretch { start: 7, end: 9 })
