@@ -106,7 +106,9 @@ view Drawing() {
     if game.cursor is some(bin) {
       "Bin {bin + 1} has {(game.guess?.counts[bin] else 0).with_noun("bead", "beads")}."
     } else {
-      <span class="wide-only">"No mouse? ← and → pick a bin, and ↑ and ↓ change its height. Hold Shift for small steps."</span>
+      <span class="wide-only">
+        "No mouse? ← and → pick a bin, and ↑ and ↓ change its height. Hold Shift for small steps."
+      </span>
     }
   </p>
 }

@@ -1,7 +1,7 @@
 // What a guess got right and wrong. This sees only the beads that fell, and never the ramps.
 import ./humps {
-  Humps, find_humps, has_two_humps, holds_left_hump, holds_right_hump, leaves_out_a_hump,
-  lies_between_humps,
+  Humps, dips_within, find_humps, has_two_humps, holds_left_hump, holds_right_hump,
+  leaves_out_a_hump, lies_between_humps,
 }
 import ./outskirts { beads_on_fringes, outlying_beads }
 import ./pile { Bin, Pile, Stretch }
@@ -39,7 +39,8 @@ pub spec fn Shape.is_true_of(self, guess: Pile, heap: Pile) -> Bool {
       holds_left_hump(heap, bins) and 3 * guess.beads_in(bins) < heap.beads_in(bins)
     :missed_hump(:right, bins) =>
       holds_right_hump(heap, bins) and 3 * guess.beads_in(bins) < heap.beads_in(bins)
-    :blurred_humps(bins) => lies_between_humps(heap, bins) and not has_two_humps(guess)
+    :blurred_humps(bins) =>
+      lies_between_humps(heap, bins) and not has_two_humps(guess) and not dips_within(guess, heap)
     :both_humps(bins) => lies_between_humps(heap, bins)
     :false_valley(bins) => lies_between_humps(guess, bins) and not has_two_humps(heap)
     :shifted(:left) => guess.center() <= heap.center() - 60

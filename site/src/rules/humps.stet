@@ -68,6 +68,17 @@ pub spec fn leaves_out_a_hump(guess: Pile, heap: Pile) -> Bool {
     })
 }
 
+// The guess dips at a bin that has at least ten of the heap's beads on each side. A dent of one
+// bead doesn't count, since rounding a sketch can leave that.
+pub spec fn dips_within(guess: Pile, heap: Pile) -> Bool {
+  any low in 0..bin_count {
+    heap.counts[..low].sum() >= 10
+      and heap.counts[low + 1..].sum() >= 10
+      and (any left in 0..low { guess.counts[left] >= guess.counts[low] + 2 })
+      and (any right in low + 1..bin_count { guess.counts[right] >= guess.counts[low] + 2 })
+  }
+}
+
 // Finds the deepest valley that has a hump on each side.
 pub fn find_humps(pile: Pile) -> Humps? {
   claim (result is not none) == has_two_humps(pile)
