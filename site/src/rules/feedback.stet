@@ -1,6 +1,6 @@
 // What a guess got right and wrong. This sees only the beads that fell, and never the ramps.
 import ./humps {
-  Humps, dips_within, find_humps, has_two_humps, holds_left_hump, holds_right_hump,
+  Humps, dips_within, find_humps, has_dip_within, has_two_humps, holds_left_hump, holds_right_hump,
   leaves_out_a_hump, lies_between_humps,
 }
 import ./outskirts { beads_on_fringes, outlying_beads }
@@ -117,7 +117,8 @@ fn judge_humps(guess: Pile, heap: Pile, humps: Humps) -> Shape? {
   // Rounding a sketch can leave a dent of a bead or two that nobody drew.
   if humps.depth(guess) > 2 { return :both_humps(valley) }
   is_filled_in = guess.beads_in(valley) >= heap.beads_in(valley) + valley_margin
-  if is_filled_in and find_humps(guess) is none { :blurred_humps(valley) } else { none }
+  is_one_mound = find_humps(guess) is none and not has_dip_within(guess, heap)
+  if is_filled_in and is_one_mound { :blurred_humps(valley) } else { none }
 }
 
 fn is_mostly_missing(drawn: Int, fell: Int) -> Bool { 3 * drawn < fell }

@@ -41,6 +41,10 @@ test "two humps with an empty bin between them weren't blurred into one, though 
   expect not judge_shape(guess, heap).is_missed_hump()
 }
 
+test "one mound still blurs two humps if a few strays are drawn beyond them" {
+  expect judge_shape(pile_at(0, [3, 0, 0, 7] + [10; 9]), twins()) is :blurred_humps(_)
+}
+
 test "a guess at a single hump is judged by its valleys, its place and its width" {
   expect judge_shape(bell(), bell()) == :exact
   expect judge_shape(twins(), bell()) == :false_valley(Stretch { start: 7, end: 9 })

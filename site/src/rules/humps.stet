@@ -106,6 +106,21 @@ pub fn find_humps(pile: Pile) -> Humps? {
   best
 }
 
+pub fn has_dip_within(guess: Pile, heap: Pile) -> Bool {
+  claim result == dips_within(guess, heap)
+
+  for low, count in guess.counts {
+    if min(heap.counts[..low].sum(), heap.counts[low + 1..].sum()) < smallest_hump { continue }
+    if rises_above(guess.counts[..low], count) and rises_above(guess.counts[low + 1..], count) {
+      return true
+    }
+  }
+
+  false
+}
+
+fn rises_above(counts: [Int], floor: Int) -> Bool { counts.any(count => count > floor + 1) }
+
 // How far a pile dips between these two places. It's negative if the pile rises there.
 pub fn Humps.depth(self, pile: Pile) -> Int { @lower_top(pile) - beads_at(pile, @valley) }
 
