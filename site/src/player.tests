@@ -16,16 +16,16 @@ pub fn open_game(address: Str) -> BrowserTab {
   tab
 }
 
-// Opens a tab that has made these guesses at show 1.
-pub fn resume_with(guesses: List<List<u8>>, address: Str) -> BrowserTab {
+// Opens a tab that has made these guesses at a show.
+pub fn resume_with(guesses: List<List<u8>>, address: Str, show: Int = 1) -> BrowserTab {
   tab = open_blank_tab()
-  save_guesses(tab, guesses)
+  save_guesses(tab, guesses, show: show)
   visit_game(tab, address)
   tab
 }
 
-pub fn save_guesses(tab: BrowserTab, guesses: List<List<u8>>) {
-  tab.store(:session, "progress", json.fill(`{"show": 1, "guesses": ?}`, guesses))
+pub fn save_guesses(tab: BrowserTab, guesses: List<List<u8>>, show: Int = 1) {
+  tab.store(:session, "progress", json.fill(`{"show": ?, "guesses": ?}`, show, guesses))
 }
 
 pub fn color_at(tab: BrowserTab, x: Int, y: Int) -> TestColor {

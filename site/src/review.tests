@@ -66,3 +66,17 @@ test "the bins of a missed hump are tinted, on the side that's named" {
     expect is_tinted == (bins.0 <= bin < bins.1)
   }
 }
+
+// The second heap of show 176 has 49 beads in bin 7, which are squeezed together to fit.
+fn review_tall_heap(drawn: Int) -> BrowserTab {
+  guess = pile_at(7, [drawn, 0, 0, 0, (100 - drawn) / 2, (101 - drawn) / 2])
+  tab = resume_with(List.filled(2, guess.to_bytes()), "/", show: 176)
+  tab.click(css("nav button:nth-child(2)"))
+  tab.click(css(".finding", showing: "outliers"))
+  wait(2s)
+  tab
+}
+
+test "the outline of 42 drawn beads is seven beads short of the 49 that fell" {
+  expect is_blue(color_at(review_tall_heap(42), bin_x(7) + 16, 497))
+}
