@@ -80,3 +80,14 @@ fn review_tall_heap(drawn: Int) -> BrowserTab {
 test "the outline of 42 drawn beads is seven beads short of the 49 that fell" {
   expect is_blue(color_at(review_tall_heap(42), bin_x(7) + 16, 497))
 }
+
+test "however tall they are, the sketch and the heap are shown whole and to the same scale" {
+  set_time_limit(5m)
+  drawn = each(10, 30, 41, 45, 49, 60, 100)
+  (tab, tallest) = (review_tall_heap(drawn), max(drawn, 49))
+
+  // A bin is 340 high, and a squeezed stack's top bead can stand up to 10 above its share of that.
+  share = 790 - 340 * drawn / tallest
+  expect List.filled_by(11, up => color_at(tab, bin_x(7) + 16, share - up)).any(is_blue)
+  expect tab.attribute(css("nav button:nth-child(2) svg"), "viewBox") == "0 0 17 {tallest}"
+}
