@@ -42,8 +42,10 @@ view Miniature(position: Int) {
 }
 
 view Heaps(outcome: Outcome) {
+  live height = max(45, (outcome.heap.counts + outcome.guess.counts).max() else panic("no bins"))
+
   // The picture is upside down, so that a count can be used as a height.
-  <svg viewBox="0 0 {bin_count} 45" preserveAspectRatio="none" aria-hidden="true">
+  <svg viewBox="0 0 {bin_count} {@height}" preserveAspectRatio="none" aria-hidden="true">
     <polygon class="heap" points={skyline(outcome.heap)}/>
     <polyline class="guess" points={skyline(outcome.guess)}/>
   </svg>

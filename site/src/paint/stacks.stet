@@ -26,8 +26,9 @@ pub fn paint_dividers(pen: Pen) {
   }
 }
 
-// The stepped outline that these beads would fill.
-pub fn paint_skyline(pen: Pen, counts: [Int], glass: Glass) {
+// The stepped outline that these beads would fill, if squeezed as tightly as the heap that it's
+// over.
+pub fn paint_skyline(pen: Pen, counts: [Int], heap: [Int], glass: Glass) {
   brush.clipped(pen, bins, () => {
     pen.begin_path()
     pen.move_to(bins.left, bins.bottom() + 2.0)
@@ -35,7 +36,7 @@ pub fn paint_skyline(pen: Pen, counts: [Int], glass: Glass) {
       y = if count == 0 {
         bins.bottom() + 2.0
       } else {
-        bead_place(bin, count - 1, count).y - bead_radius
+        bead_place(bin, count - 1, max(count, heap[bin])).y - bead_radius
       }
 
       pen.line_to(bin_x(bin) - bin_width / 2.0, y)

@@ -37,7 +37,7 @@ pub fn paint(pen: Pen, verdict: Verdict, seconds: F64) {
 pub fn paint_ending(pen: Pen, verdict: Verdict) {
   (guess, heap) = (verdict.outcome.guess, verdict.outcome.heap)
   stacks.paint_dividers(pen)
-  stacks.paint_skyline(pen, guess.counts, :sky)
+  stacks.paint_skyline(pen, guess.counts, heap.counts, :sky)
   paint_vacated_spots(pen, verdict)
   paint_matched_beads(pen, verdict.outcome, :amber)
   for journey in verdict.dance.journeys {
