@@ -35,6 +35,7 @@ pub spec fn Shape.is_true_of(self, guess: Pile, heap: Pile) -> Bool {
   match self {
     :exact => guess == heap
     :close => (guess.center() - heap.center()).abs() < 60
+      and 4 * (guess.spread() - heap.spread()).abs() <= min(guess.spread(), heap.spread())
     :missed_hump(:left, bins) =>
       holds_left_hump(heap, bins) and 3 * guess.beads_in(bins) < heap.beads_in(bins)
     :missed_hump(:right, bins) =>
@@ -42,6 +43,9 @@ pub spec fn Shape.is_true_of(self, guess: Pile, heap: Pile) -> Bool {
     :blurred_humps(bins) =>
       lies_between_humps(heap, bins) and not has_two_humps(guess) and not dips_within(guess, heap)
     :both_humps(bins) => lies_between_humps(heap, bins)
+      and dips_within(guess, heap)
+      and 3 * guess.counts[..bins.start].sum() >= heap.counts[..bins.start].sum()
+      and 3 * guess.counts[bins.end..].sum() >= heap.counts[bins.end..].sum()
     :false_valley(bins) => lies_between_humps(guess, bins) and not has_two_humps(heap)
     :shifted(:left) => guess.center() <= heap.center() - 60
     :shifted(:right) => guess.center() >= heap.center() + 60
