@@ -3,7 +3,7 @@
 A fairground game about picturing a pile that you never saw. A hundred beads rattle through hidden pegs and ramps, and each flashes past a slot on its way into covered bins.
 
 1. **Drop the beads,** and watch the slot. Each bin has a note, so you can listen too.
-2. **Draw the heap** on the curtain, with a mouse, a finger or the arrow keys. Only its shape matters.
+2. **Draw the heap** on the curtain, with a mouse, a finger or the arrow keys, which take small steps with Shift. Only its shape matters.
 3. **Lift the curtain.** Your beads hop from bin to bin until they match the real heap, and the number of hops is your score. The doors then open on the ramps, and you learn whether outliers or the last ten beads loomed too large.
 
 A show is five boards. At the end you see your habits, and can copy a link that gives a friend the very same beads.
@@ -15,29 +15,41 @@ A show is five boards. At the end you see your habits, and can copy a link that 
 
 It's written in Stet, whose pages are experimental. It has only been tried in Chromium.
 
+## Questions for the owner
+
+SPEC.md doesn't settle these.
+
+- **Should unfinished work last longer?** A reload loses a sketch whose curtain hasn't lifted, Wipe can't be undone, and closing the tab loses its shows. "Five new boards" replaces the tab's own show, even from the end of a friend's. The alternative is to save sketches too, and keep a list of shows in the browser.
+- **Should a replay count toward the best total?** It does, so someone can see a show's heaps, and then play it perfectly in another tab. Leaving out shows that came by a link would stop that. Only a server could stop an edited total in a link.
+- **Should catching both humps outrank other faults?** It does, so a sketch that's 180 hops off can get a tick for its shape. It could be told about its center or its width instead.
+- **Should a hump that's drawn in the wrong place be called missed?** It is, if that leaves under a third of the beads on its side. And where two valleys are equally deep, the left one is used, so a mirror image can get another verdict. Matching the sketch's humps to the heap's would change both.
+
 ## The rules, and what's proved
 
 The proofs stop at the values that the page is given. No proof says what a view or the canvas does with them.
 
 - **The heap stays hidden until the curtain lifts,** and so do the ramps. All that shows of them is the bead in the slot, and its note. It's proved that a board has no verdict or score until its curtain is lifted on a sketch, and the compiler stops the views and the painters from reading a board except through its verdict. That the page doesn't leak the heap some other way, such as by adding up the flashes, is only tested.
 - **A sketch becomes exactly as many beads as fell.** Every sketch that isn't blank makes a pile of 100, and each bin is less than one bead from its share of the line's height. The heap that it's marked against has the 100 beads that fell, each in the bin where it landed.
-- **The pile that's marked, saved and totaled is the one that the sketch made.** Lifting the curtain adds that pile to the show, as its guess at the board in the cabinet, and the two always hold the same marking. Nothing changes a show's guess after that, and its total is the sum of its scores. What's made for saving holds just those guesses, and reads back as them. That it reaches the browser's storage, and that a show's number gives the same boards again, is only tested.
+- **The pile that's marked, saved and totaled is the one that the sketch made.** Lifting the curtain adds that pile to the show, as its guess at the board in the cabinet, and the two always hold the same marking. Nothing changes a show's guess after that, and its total is the sum of its scores. What's made for saving holds those guesses, reads back as them, and leaves every other show's as they were. That it reaches the browser's storage, and that a show's number gives the same boards again, is only tested.
 - **The score is the fewest one-bin moves.** The hops that are counted turn the guess into the heap without ever taking from an empty bin, and no shorter list of hops does.
 - **A missed second hump is mentioned only if the heap has one.** That's proved of a board's verdict, of its three headlines, and of a show's habits. A heap has two humps if two pairs of neighboring bins hold at least ten beads each, and a pair between them, the valley, holds at most half as many as either. This goes by the beads that fell, and not by the ramps.
 - **The side and the bins that are named hold that hump,** and the sketch has under a third of the beads that fell in them. The sentence gives that side and both counts. Bins that are called a valley do lie between two humps: the sketch's if it dug too deep, and otherwise the heap's.
 - **A hump that's left out is called missed,** if the sketch has under a third of the beads on one side of each of the heap's valleys.
+- **A sketch is said to blur two humps only if it has no dip within the heap.** A dip is a bin that's at least two beads below some bin on each side, and it's within the heap if at least ten beads fell on each side of it. A sketch that "caught both humps" has such a dip, and at least a third of the beads on each side of the valley.
 - **Outliers** are the outermost beads, up to eight on each side, in bins that hold at most four. If an empty bin cuts any off from the heap, only those count. They loomed too large if the sketch has five more beads there, and half as many again. "There" runs from the wall to the last such bin, or to the empty one. They slipped your mind if at least three fell, and the sketch has under a third as many.
 - **The last ten** may have loomed too large if their center is 0.4 bins or more to one side of the heap's, and the sketch's is 0.25 or more to the same side. Both this verdict and that on outliers are proved to follow their rules exactly, and each gets its "loomed too large" headline just when it should. One sketch can't show why it was drawn that way, so the two are only signs.
-- A sketch that's judged too far to one side is 0.6 bins or more that way, and one that's judged too wide or too narrow is wider or narrower. Measuring the width is only tested.
+- A sketch that's judged too far to one side is 0.6 bins or more that way, and one that's judged too wide or too narrow is wider or narrower. One that "caught the broad shape" is under 0.6 bins off, and neither pile is over a quarter wider than the other. Measuring the width is only tested.
 - A perfect guess is blamed for nothing.
 
 ## What's only tested
 
 - That two different boards look alike until the curtain lifts. site/src/hidden.tests makes the same moves on both, and at five moments compares the page's words and labels, the canvas's description, and every pixel of a shrunken canvas. It leaves out the slot while a bead is in it, and could miss a very small mark.
 - How beads fall, that each one flashes by in order, and which shapes the ramps tend to make.
-- Turning a pointer's stroke or the keys into heights.
+- Turning a pointer's stroke or the keys into heights, and that the keys can draw any pile.
 - That the animation plays the counted hops, and that the canvas and the page show the right beads and figures, and tint the bins of a missed hump.
 - Which other verdict on the shape is chosen, the rest of the wording, the ratings, how often each habit is counted, and the best total.
+- That a reload would bring back the show that's being played. Every page test checks this after each event.
+- That a page which Back restores catches up with later guesses, and so doesn't save over them. The tests imitate that, since their Back always reloads.
 - Pausing, storage, links and the fit on a phone.
 
 The notes' pitches are tested, but nothing listens to the sound itself. It's checked at run time that the board which is brought on has been played, or is the next.
@@ -45,7 +57,8 @@ The notes' pitches are tested, but nothing listens to the sound itself. It's che
 ## Other rules
 
 - The beads wait while the tab is hidden or the help is open.
-- A guess is final once the curtain starts to rise. A reload keeps the tab's guesses, and starts an unfinished board over. The pace, the sound switch and the best total are kept in the browser.
+- A guess is final once the curtain starts to rise. A reload keeps the tab's guesses, and starts an unfinished board over. The pace, the sound switch and the best total are kept in the browser. If a save fails, a notice says so and the game goes on.
+- A tab keeps the guesses at every show that it has played. A link opens the show that it names, and the address without one opens the show that the tab was dealt.
 - A friend's total is shown only with the show that their link names.
 - Nothing stops someone from replaying a show, working out its heaps from its number, or editing the total in a link.
 
