@@ -1,3 +1,8 @@
+// The same board, with each bead landing as far from the other wall.
+pub fn mirrored_board(board: Board) -> Board {
+  Board { ..board, falls: board.falls.map(fall => Fall { ..fall, bin: 16 - fall.bin }) }
+}
+
 test "a show's number decides its five boards" (number: u32) {
   boards = boards_for_show(number)
   expect boards.size == 5 and boards[0].rigging == :slide

@@ -1,4 +1,4 @@
-import ./board { boards_for_show }
+import ./board { Board, boards_for_show, mirrored_board }
 import ./humps { find_humps }
 import ./pile { Bin, Pile }
 import ./samples { pile_at, pile_from }
@@ -48,10 +48,12 @@ test "a perfect guess has no faults" (number: u16) {
 // The first heap of show 1 is 2 8 15 22 19 16 8 8 2 from bin 3. Its center is at 6.8, and that of
 // its last ten at 6.2.
 fn words_for(guess: Pile) -> List<Text> {
-  findings_for(Outcome(guess, boards_for_show(1)[0])).map(finding => {
-    mark = if finding.is_fault { "✗" } else { "✓" }
-    "{mark} {finding.title}. {finding.detail}"
-  })
+  findings_for(Outcome(guess, boards_for_show(1)[0])).map(in_words)
+}
+
+fn in_words(finding: Finding) -> Text {
+  mark = if finding.is_fault { "✗" } else { "✓" }
+  "{mark} {finding.title}. {finding.detail}"
 }
 
 test "a good likeness is praised, and a spike is told what it left out" {
@@ -66,6 +68,41 @@ test "a good likeness is praised, and a spike is told what it left out" {
   ]
   expect words_for(pile_at(9, [100]))[0]
     == "✗ You drew it too far right. Your center was 2.2 bins from the real one."
+}
+
+// The score of a sketch, given as its 17 bins, and the finding on its shape.
+fn review_of(board: Board, sketch: [Int]) -> Text {
+  outcome = Outcome(pile_at(0, sketch), board)
+  "{outcome.score()} {in_words(shape_finding(outcome))}"
+}
+
+test "a hump isn't missed if one of the deepest valleys leaves it on its own side" {
+  board = boards_for_show(150)[3]
+  expect board.heap().counts == [2, 6, 4, 0, 0, 0, 0, 0, 2, 3, 17, 17, 19, 13, 6, 7, 4]
+  sketch = [0, 0, 2, 6, 4, 0, 0, 0, 2, 3, 17, 17, 19, 13, 6, 7, 4]
+  review = "24 ✓ You caught the broad shape. Its center and its width were both about right."
+  expect review_of(board, sketch) == review
+  expect review_of(mirrored_board(board), sketch.reversed()) == review
+}
+
+test "both humps are caught if the sketch dips at any of the deepest valleys" {
+  board = boards_for_show(122)[4]
+  expect board.heap().counts == [0, 0, 0, 6, 6, 9, 2, 0, 2, 6, 14, 28, 18, 8, 1, 0, 0]
+  sketch = [0, 0, 0, 0, 6, 6, 9, 2, 2, 6, 14, 28, 18, 8, 1, 0, 0]
+  review = "23 ✓ You caught both humps. 2 beads fell in the valley, where you drew 4."
+  expect review_of(board, sketch) == review
+  expect review_of(mirrored_board(board), sketch.reversed()) == review
+}
+
+test "a sketch dug too deep if the heap fills any of its deepest valleys" {
+  board = boards_for_show(1)[0]
+  sketch = [15, 15, 0, 0, 0, 0, 0, 0, 20, 30, 20, 0, 0, 0, 0, 0, 0]
+  expect review_of(board, sketch)
+    == "225 ✗ You dug too deep a valley. 10 beads fell in the valley, where you drew 0."
+
+  // The leftmost such valley is named, which in the mirror is at the gap's other end.
+  expect review_of(mirrored_board(board), sketch.reversed())
+    == "225 ✗ You dug too deep a valley. 41 beads fell in the valley, where you drew 0."
 }
 
 test rating {
