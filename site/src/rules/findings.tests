@@ -1,7 +1,8 @@
 import ./board { Board, boards_for_show, mirrored_board }
+import ./feedback { judge }
 import ./humps { find_humps }
 import ./pile { Bin, Pile }
-import ./samples { pile_at, pile_from }
+import ./samples { guesses_and_heaps, mirror_of, pile_at, pile_from }
 
 // The third heap of show 1 is 1 6 13 4 8 0 4 7 9 25 16 4 3, from bin 2. Its center is at 8.86.
 fn shape_words(guess: Pile) -> Text {
@@ -103,6 +104,16 @@ test "a sketch dug too deep if the heap fills any of its deepest valleys" {
   // The leftmost such valley is named, which in the mirror is at the gap's other end.
   expect review_of(mirrored_board(board), sketch.reversed())
     == "225 ✗ You dug too deep a valley. 41 beads fell in the valley, where you drew 0."
+}
+
+fn headline(guess: Pile, heap: Pile) -> Text { shape_title(judge(guess, heap, []).shape) }
+
+test "a mirror image gets the same headline, with left and right swapped" (show: u16) {
+  for (guess, heap) in guesses_and_heaps(show) {
+    words = headline(guess, heap)
+    (side, other) = if words.contains("left") { ("left", "right") } else { ("right", "left") }
+    expect headline(mirror_of(guess), mirror_of(heap)) == words.replace(side, other)
+  }
 }
 
 test rating {
