@@ -22,7 +22,25 @@ SPEC.md doesn't settle these.
 - **Should unfinished work last longer?** A reload loses a sketch whose curtain hasn't lifted, Wipe can't be undone, and closing the tab loses its shows. "Five new boards" replaces the tab's own show, even from the end of a friend's. The alternative is to save sketches too, and keep a list of shows in the browser.
 - **Should a replay count toward the best total?** It does, so someone can see a show's heaps, and then play it perfectly in another tab. Leaving out shows that came by a link would stop that. Only a server could stop an edited total in a link.
 - **Should catching both humps outrank other faults?** It does, so a sketch that's 180 hops off can get a tick for its shape. It could be told about its center or its width instead.
-- **Should a hump that's drawn in the wrong place be called missed?** It is, if that leaves under a third of the beads on its side. And where two valleys are equally deep, the left one is used, so a mirror image can get another verdict. Matching the sketch's humps to the heap's would change both.
+
+## How the shape is judged
+
+A *reading* of a pile picks one of its deepest valleys, and one of the fullest pairs of bins on each side of it. Where there are ties, every reading counts. A reading of the heap says the first of these that fits, if any does:
+
+- A hump is missed, if the sketch has under a third of the beads on one side of the valley.
+- Both are caught, if the sketch has at least three more beads in each of the two pairs than in the valley.
+- They're blurred, if the sketch is one mound, with at least six more beads in the valley than fell there.
+
+Then the first of these that applies decides:
+
+1. Both humps are caught if any reading says so.
+2. A hump is missed if every reading says so.
+3. The humps are blurred if any reading says so.
+4. Otherwise the sketch is judged by its center, and then by its width.
+
+Over a heap with one hump, the sketch dug too deep a valley if, in any of its own readings, at least six more beads fell in the valley than it has there. The side, the counts and the tinted bins come from the leftmost reading that gives the verdict.
+
+The sketch's humps aren't matched to the heap's. So a hump that's drawn so far off that every reading misses it is called missed, even if it has all of its beads.
 
 ## The rules, and what's proved
 

@@ -61,10 +61,19 @@ test "the bins of a missed hump are tinted, on the side that's named" {
   wait(2s)
   expect tab.texts(css(".finding strong"))[0] == "You missed a second hump"
   expect tab.texts(css(".finding span"))[0] == "{words}, where you drew 0."
-  for bin in 0..17 {
-    is_tinted = color_at(tab, bin_x(bin), 456).r > 25
-    expect is_tinted == (bins.0 <= bin < bins.1)
-  }
+  for bin in 0..17 { expect is_tinted(tab, bin) == (bins.0 <= bin < bins.1) }
+}
+
+fn is_tinted(tab: BrowserTab, bin: Int) -> Bool { color_at(tab, bin_x(bin), 456).r > 25 }
+
+test "of a wide gap in the sketch, the leftmost bins that were dug too deep are tinted" {
+  guess = pile_at(0, [15, 15, 0, 0, 0, 0, 0, 0, 20, 30, 20])
+  tab = resume_with([guess.to_bytes()], "/")
+  tab.click(css("nav button:nth-child(1)"))
+  wait(2s)
+  expect tab.texts(css(".finding.fault"))[0]
+    == "You dug too deep a valley 10 beads fell in the valley, where you drew 0."
+  for bin in 0..17 { expect is_tinted(tab, bin) == (bin is 3 | 4) }
 }
 
 // The second heap of show 176 has 49 beads in bin 7, which are squeezed together to fit.

@@ -1,7 +1,7 @@
 // What a guess got right and wrong. This sees only the beads that fell, and never the ramps.
 import ./humps {
-  Humps, dips_within, find_humps, has_dip_within, has_two_humps, holds_left_hump, holds_right_hump,
-  leaves_out_a_hump, lies_between_humps,
+  Humps, dips_within, has_dip_within, has_two_humps, holds_left_hump, holds_right_hump,
+  leaves_out_a_hump, lies_between_humps, readings_of,
 }
 import ./outskirts { beads_on_fringes, outlying_beads }
 import ./pile { Bin, Pile, Stretch }
@@ -91,13 +91,11 @@ fn judge_shape(guess: Pile, heap: Pile) -> Shape {
   claim if leaves_out_a_hump(guess, heap) { result is :missed_hump(_, _) }
 
   if guess == heap { return :exact }
-  if find_humps(heap) is some(humps) {
-    if judge_humps(guess, heap, humps) is some(shape) { return shape }
-  } else if find_humps(guess) is some(drawn) {
-    valley = drawn.floor()
-    if heap.beads_in(valley) >= guess.beads_in(valley) + valley_margin {
-      return :false_valley(valley)
-    }
+  readings = readings_of(heap)
+  if readings.is_empty() {
+    if find_false_valley(guess, heap) is some(valley) { return :false_valley(valley) }
+  } else if judge_readings(guess, heap, readings) is some(shape) {
+    return shape
   }
 
   shift = guess.center() - heap.center()
@@ -107,6 +105,27 @@ fn judge_shape(guess: Pile, heap: Pile) -> Shape {
 }
 
 fn is_much_wider(pile: Pile, other: Pile) -> Bool { 4 * pile.spread() > 5 * other.spread() }
+
+fn find_false_valley(guess: Pile, heap: Pile) -> Stretch? {
+  for drawn in readings_of(guess) {
+    valley = drawn.floor()
+    if heap.beads_in(valley) >= guess.beads_in(valley) + valley_margin { return valley }
+  }
+
+  none
+}
+
+// Every reading counts, so that a tie favors neither side. The evidence is that of the leftmost one
+// that gives the verdict.
+fn judge_readings(guess: Pile, heap: Pile, readings: [Humps]) -> Shape? {
+  verdicts = readings.filter_map(humps => judge_humps(guess, heap, humps))
+  if verdicts.first_where(shape => shape is :both_humps(_)) is some(caught) { return caught }
+  if verdicts.count(shape => shape is :missed_hump(_, _)) == readings.size {
+    return verdicts.first()
+  }
+
+  verdicts.first_where(shape => shape is :blurred_humps(_))
+}
 
 fn judge_humps(guess: Pile, heap: Pile, humps: Humps) -> Shape? {
   (left, valley, right) = (humps.left_side(), humps.floor(), humps.right_side())
@@ -121,7 +140,7 @@ fn judge_humps(guess: Pile, heap: Pile, humps: Humps) -> Shape? {
   // Rounding a sketch can leave a dent of a bead or two that nobody drew.
   if humps.depth(guess) > 2 { return :both_humps(valley) }
   is_filled_in = guess.beads_in(valley) >= heap.beads_in(valley) + valley_margin
-  is_one_mound = find_humps(guess) is none and not has_dip_within(guess, heap)
+  is_one_mound = readings_of(guess).is_empty() and not has_dip_within(guess, heap)
   if is_filled_in and is_one_mound { :blurred_humps(valley) } else { none }
 }
 

@@ -1,6 +1,6 @@
 import ./board { Board, boards_for_show, mirrored_board }
 import ./feedback { judge }
-import ./humps { find_humps }
+import ./humps { readings_of }
 import ./pile { Bin, Pile }
 import ./samples { guesses_and_heaps, mirror_of, pile_at, pile_from }
 
@@ -23,7 +23,7 @@ test "a finding about the shape gives its evidence" {
 
 test "no word is said about humps unless the heap has two" (number: u16, bins: List<Bin>) {
   for board in boards_for_show(number) {
-    if find_humps(board.heap()) is not none { continue }
+    if not readings_of(board.heap()).is_empty() { continue }
     for finding in findings_for(Outcome(pile_from(bins), board)) {
       expect not finding.title.contains("hump") and not finding.detail.contains("hump")
     }

@@ -79,31 +79,33 @@ pub spec fn dips_within(guess: Pile, heap: Pile) -> Bool {
   }
 }
 
-// Finds the deepest valley that has a hump on each side.
-pub fn find_humps(pile: Pile) -> Humps? {
-  claim (result is not none) == has_two_humps(pile)
-  claim if result is some(found) {
-    are_humps(pile.counts, found.left, found.valley, found.right)
+// A reading picks one of the deepest valleys, and one of the fullest pairs on each side of it.
+// These are all of them, from left to right.
+pub fn readings_of(pile: Pile) -> List<Humps> {
+  claim result.is_empty() == not has_two_humps(pile)
+  claim every humps in result {
+    are_humps(pile.counts, humps.left, humps.valley, humps.right)
   }
 
-  var best: Humps? = none
-  for valley in 2..bin_count - 3 {
-    invariant if best is some(found) {
-      are_humps(pile.counts, found.left, found.valley, found.right)
-    } else {
-      every earlier in 0..valley { not is_valley(pile.counts, earlier) }
+  var found = List<Humps>()
+  for valley in 2..bin_count - 3 { found.append(humps_around(pile, valley)) }
+
+  deepest = found.map(humps => humps.depth(pile)).max()
+  found.filter(humps => humps.depth(pile) == deepest)
+}
+
+// Each choice of the fullest pairs on the two sides, or none if this is no valley.
+fn humps_around(pile: Pile, valley: Pair) -> List<Humps> {
+  var found = List<Humps>()
+  for left in fullest_pairs(pile, 0, valley - 2) {
+    for right in fullest_pairs(pile, valley + 2, bin_count - 2) {
+      humps = Humps { left, valley, right }
+      lower = humps.lower_top(pile)
+      if lower >= smallest_hump and 2 * beads_at(pile, valley) <= lower { found.push(humps) }
     }
-
-    left = fullest_pair(pile, 0, valley - 2)
-    right = fullest_pair(pile, valley + 2, bin_count - 2)
-    humps = Humps { left, valley, right }
-    lower = humps.lower_top(pile)
-    if lower < smallest_hump or 2 * beads_at(pile, valley) > lower { continue }
-    if best is some(other) and other.depth(pile) >= humps.depth(pile) { continue }
-    best = humps
   }
 
-  best
+  found
 }
 
 pub fn has_dip_within(guess: Pile, heap: Pile) -> Bool {
@@ -128,14 +130,13 @@ fn Humps.lower_top(self, pile: Pile) -> Int { min(beads_at(pile, @left), beads_a
 
 fn beads_at(pile: Pile, pair: Pair) -> Int { pile.counts[pair] + pile.counts[pair + 1] }
 
-fn fullest_pair(pile: Pile, first: Pair, last: Pair) -> Pair {
-  require first <= last
-  claim first <= result <= last
-  claim every pair in first..=last { beads_at(pile, pair) <= beads_at(pile, result) }
-
-  var fullest = first
+fn fullest_pairs(pile: Pile, first: Pair, last: Pair) -> List<Pair> {
+  var fullest = List<Pair>(), most = 0
   for pair in first..=last {
-    if beads_at(pile, pair) > beads_at(pile, fullest) { fullest = pair }
+    beads = beads_at(pile, pair)
+    if beads > most { fullest.clear() }
+    most = max(most, beads)
+    if beads == most { fullest.push(pair) }
   }
 
   fullest

@@ -1,6 +1,6 @@
 // A show is five boards in a row, and its total is the sum of their scores.
 import ./board { Board, boards_for_show, boards_in_show }
-import ./humps { find_humps, has_two_humps }
+import ./humps { has_two_humps, readings_of }
 import ./outcome { Outcome }
 import ./pile { Pile }
 import ./round { Round }
@@ -111,7 +111,7 @@ pub fn Show.habits(self) -> List<Habit> {
     Habit {
       label: "You missed a second hump",
       times: all.count(feedback => feedback.shape.is_missed_hump()),
-      chances: @outcomes.count(outcome => find_humps(outcome.heap) is not none),
+      chances: @outcomes.count(outcome => not readings_of(outcome.heap).is_empty()),
     },
   ]
   habits.filter(habit => habit.chances > 0)
