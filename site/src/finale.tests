@@ -1,7 +1,7 @@
 import test_tabs { becomes_true, css, wait }
 import ./player { draw, open_game, play_board, resume_with }
 import ./rules/pile { Pile }
-import ./rules/samples { pile_at }
+import ./rules/samples { landings_of, pile_at }
 
 with test_tabs
 
@@ -45,6 +45,18 @@ test "a challenge is settled at the end, and can be passed on" {
   expect tab.has_text(css(".summary"), "Your best is 300.")
   tab.click("Challenge a friend")
   expect (tab.copied() else "").ends_with("/?show=1&beat=899")
+}
+
+// The third heap of show 0 has humps of 78 and 22 beads. The other four are guessed exactly.
+test "two even humps over uneven ones get no tick, and aren't counted as a missed hump" {
+  var guesses = List.filled_by(5, board => Pile.from_landings(landings_of(0, board)).to_bytes())
+  guesses[2] = [0, 0, 5, 12, 16, 12, 5, 0, 0, 0, 0, 5, 12, 16, 12, 5, 0]
+  tab = resume_with(guesses, "/", show: 0)
+  expect tab.texts(css(".habits li")).last() == "You missed a second hump 0 of 2"
+  tab.click(css("nav button:nth-child(3)"))
+  expect tab.texts(css(".verdict")) == ["244 hops The beads fooled you"]
+  expect tab.texts(css(".finding.fault")).first()
+    == "You drew it too far right Your center was 2.4 bins from the real one."
 }
 
 test "a link to another show starts from its first board" {

@@ -106,6 +106,32 @@ test "a sketch dug too deep if the heap fills any of its deepest valleys" {
     == "225 ✗ You dug too deep a valley. 41 beads fell in the valley, where you drew 0."
 }
 
+test "two humps of the wrong sizes are told where their center is, unless one is left out" {
+  board = boards_for_show(0)[2]
+  expect board.heap().counts == [0, 0, 4, 21, 29, 15, 9, 0, 0, 0, 0, 0, 5, 7, 9, 1, 0]
+  expect review_of(board, [0, 0, 5, 12, 16, 12, 5, 0, 0, 0, 0, 5, 12, 16, 12, 5, 0])
+    == "244 ✗ You drew it too far right. Your center was 2.4 bins from the real one."
+  expect review_of(board, [0, 0, 5, 27, 37, 19, 12, 0, 0, 0, 0, 0, 0, 0, 0, 0, 0])
+    == "202 ✗ You missed a second hump. 22 beads piled up on the right, where you drew 0."
+}
+
+test "both humps are praised only while the center is under 0.6 bins off" {
+  board = boards_for_show(0)[3]
+  expect board.heap().counts == [0, 0, 9, 12, 10, 15, 4, 0, 0, 1, 9, 17, 19, 3, 1, 0, 0]
+  expect review_of(board, [0, 0, 0, 21, 10, 15, 4, 0, 0, 0, 1, 9, 17, 19, 3, 1, 0])
+    == "59 ✓ You caught both humps. 0 beads fell in the valley, where you drew 0."
+  expect review_of(board, [0, 0, 0, 20, 11, 15, 4, 0, 0, 0, 1, 9, 17, 19, 3, 1, 0])
+    == "60 ✗ You drew it too far right. Your center was 0.6 bins from the real one."
+}
+
+test "two humps that are too far apart are too wide, but a narrow mound still blurs them" {
+  board = boards_for_show(0)[3]
+  expect review_of(board, [0, 9, 12, 10, 15, 4, 0, 0, 0, 0, 1, 9, 17, 19, 3, 1, 0])
+    == "100 ✗ You drew it too wide. Your average bead was 4.7 bins from its center, against 3.7 bins in the heap."
+  expect review_of(board, [0, 0, 2, 4, 7, 10, 13, 14, 14, 13, 10, 7, 4, 2, 0, 0, 0])
+    == "164 ✗ You blurred two humps into one. 0 beads fell in the valley, where you drew 28."
+}
+
 fn headline(guess: Pile, heap: Pile) -> Text { shape_title(judge(guess, heap, []).shape) }
 
 test "a mirror image gets the same headline, with left and right swapped" (show: u16) {
