@@ -34,8 +34,7 @@ pub fn Shape.is_about_humps(self) -> Bool { @is_missed_hump() or self is :both_h
 pub spec fn Shape.is_true_of(self, guess: Pile, heap: Pile) -> Bool {
   match self {
     :exact => guess == heap
-    :close => (guess.center() - heap.center()).abs() < 60
-      and 4 * (guess.spread() - heap.spread()).abs() <= min(guess.spread(), heap.spread())
+    :close => is_about_right(guess, heap)
     :missed_hump(:left, bins) =>
       holds_left_hump(heap, bins) and 3 * guess.beads_in(bins) < heap.beads_in(bins)
     :missed_hump(:right, bins) =>
@@ -43,6 +42,7 @@ pub spec fn Shape.is_true_of(self, guess: Pile, heap: Pile) -> Bool {
     :blurred_humps(bins) =>
       lies_between_humps(heap, bins) and not has_two_humps(guess) and not dips_within(guess, heap)
     :both_humps(bins) => lies_between_humps(heap, bins)
+      and is_about_right(guess, heap)
       and dips_within(guess, heap)
       and 3 * guess.counts[..bins.start].sum() >= heap.counts[..bins.start].sum()
       and 3 * guess.counts[bins.end..].sum() >= heap.counts[bins.end..].sum()
@@ -52,6 +52,12 @@ pub spec fn Shape.is_true_of(self, guess: Pile, heap: Pile) -> Bool {
     :too_wide => guess.spread() > heap.spread()
     :too_narrow => guess.spread() < heap.spread()
   }
+}
+
+// The centers are under 0.6 bins apart, and neither pile is over a quarter wider than the other.
+pub spec fn is_about_right(guess: Pile, heap: Pile) -> Bool {
+  (guess.center() - heap.center()).abs() < 60
+    and 4 * (guess.spread() - heap.spread()).abs() <= min(guess.spread(), heap.spread())
 }
 
 pub fn judge(guess: Pile, heap: Pile, recent: [Bin]) -> Feedback {

@@ -1,5 +1,5 @@
 // The feedback, in words.
-import ./feedback { Outliers, Recency, Shape, drift }
+import ./feedback { Outliers, Recency, Shape, drift, is_about_right }
 import ./humps { has_two_humps, holds_left_hump, holds_right_hump, leaves_out_a_hump }
 import ./outcome { Outcome }
 import ./outskirts { beads_on_fringes }
@@ -30,6 +30,9 @@ fn shape_finding(outcome: Outcome) -> Finding {
   claim if leaves_out_a_hump(outcome.guess, outcome.heap) {
     result.title == "You missed a second hump"
   }
+
+  // Whatever the headline, a sketch gets no tick unless its center and its width are about right.
+  claim result.is_fault or is_about_right(outcome.guess, outcome.heap)
 
   // The side that's named and the beads that are counted are those of a real hump.
   claim if result.title.contains("missed") {
