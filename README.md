@@ -21,7 +21,6 @@ SPEC.md doesn't settle these.
 
 - **Should unfinished work last longer?** A reload loses a sketch whose curtain hasn't lifted, Wipe can't be undone, and closing the tab loses its shows. "Five new boards" replaces the tab's own show, even from the end of a friend's. The alternative is to save sketches too, and keep a list of shows in the browser.
 - **Should a replay count toward the best total?** It does, so someone can see a show's heaps, and then play it perfectly in another tab. Leaving out shows that came by a link would stop that. Only a server could stop an edited total in a link.
-- **Should catching both humps outrank other faults?** It does, so a sketch that's 180 hops off can get a tick for its shape. It could be told about its center or its width instead.
 
 ## How the shape is judged
 
@@ -33,7 +32,7 @@ A *reading* of a pile picks one of its deepest valleys, and one of the fullest p
 
 Then the first of these that applies decides:
 
-1. Both humps are caught if any reading says so.
+1. Both humps are caught if any reading says so. But if the sketch's center or its width is off, it's told that instead, which isn't a missed hump among the habits.
 2. A hump is missed if every reading says so.
 3. The humps are blurred if any reading says so.
 4. Otherwise the sketch is judged by its center, and then by its width.

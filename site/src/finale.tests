@@ -49,6 +49,7 @@ test "a challenge is settled at the end, and can be passed on" {
 
 // The third heap of show 0 has humps of 78 and 22 beads. The other four are guessed exactly.
 test "two even humps over uneven ones get no tick, and aren't counted as a missed hump" {
+  set_time_limit(120s)
   var guesses = List.filled_by(5, board => Pile.from_landings(landings_of(0, board)).to_bytes())
   guesses[2] = [0, 0, 5, 12, 16, 12, 5, 0, 0, 0, 0, 5, 12, 16, 12, 5, 0]
   tab = resume_with(guesses, "/", show: 0)

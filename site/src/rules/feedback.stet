@@ -97,13 +97,14 @@ fn judge_shape(guess: Pile, heap: Pile) -> Shape {
   claim if leaves_out_a_hump(guess, heap) { result is :missed_hump(_, _) }
 
   if guess == heap { return :exact }
+  broad = judge_center_and_width(guess, heap)
   readings = readings_of(heap)
-  if readings.is_empty() {
-    if find_false_valley(guess, heap) is some(valley) { return :false_valley(valley) }
-  } else if judge_readings(guess, heap, readings) is some(shape) {
-    return shape
-  }
+  if readings.is_empty() { return judge_drawn_valleys(guess, heap) else broad }
+  shape = judge_readings(guess, heap, readings) else return broad
+  if shape is :both_humps(_) and broad != :close { broad } else { shape }
+}
 
+fn judge_center_and_width(guess: Pile, heap: Pile) -> Shape {
   shift = guess.center() - heap.center()
   if shift.abs() >= 60 { return :shifted(side_of(shift)) }
   if is_much_wider(guess, heap) { return :too_wide }
@@ -112,10 +113,12 @@ fn judge_shape(guess: Pile, heap: Pile) -> Shape {
 
 fn is_much_wider(pile: Pile, other: Pile) -> Bool { 4 * pile.spread() > 5 * other.spread() }
 
-fn find_false_valley(guess: Pile, heap: Pile) -> Stretch? {
+fn judge_drawn_valleys(guess: Pile, heap: Pile) -> Shape? {
   for drawn in readings_of(guess) {
     valley = drawn.floor()
-    if heap.beads_in(valley) >= guess.beads_in(valley) + valley_margin { return valley }
+    if heap.beads_in(valley) >= guess.beads_in(valley) + valley_margin {
+      return :false_valley(valley)
+    }
   }
 
   none

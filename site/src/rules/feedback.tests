@@ -14,7 +14,9 @@ test "a hump that wasn't drawn is named by its side" {
 
 test "a hump is missed if under a third of its side is drawn" {
   expect judge_shape(pile_at(5, [9, 0, 0, 0, 0, 91]), twins()) is :missed_hump(:left, _)
-  expect judge_shape(pile_at(5, [10, 0, 0, 0, 0, 90]), twins()) is :both_humps(_)
+  third = pile_at(5, [10, 0, 0, 0, 0, 90])
+  expect judge_readings(third, twins(), readings_of(twins())) is some(:both_humps(_))
+  expect judge_shape(third, twins()) == :shifted(:right)
 }
 
 test "of three humps, the bins that are named lie beyond the deepest valley" {
@@ -28,7 +30,14 @@ test "of three humps, the bins that are named lie beyond the deepest valley" {
 test "one mound over two humps blurs them, and even a shallow dip catches them" {
   valley = Stretch { start: 7, end: 9 }
   expect judge_shape(pile_at(3, [10; 10]), twins()) == :blurred_humps(valley)
-  expect judge_shape(pile_at(4, [12, 12, 10, 9, 9, 14, 17, 17]), twins()) == :both_humps(valley)
+  expect judge_shape(pile_at(4, [12, 12, 10, 9, 9, 14, 17, 17]), twins()) == :shifted(:left)
+  expect judge_shape(pile_at(4, [11, 11, 9, 8, 8, 12, 14, 14, 13]), twins()) == :both_humps(valley)
+}
+
+test "a sketch that has both humps is told of its center first, and then of its width" {
+  expect judge_shape(pile_at(5, [50, 0, 0, 0, 0, 50]), twins()) == :shifted(:left)
+  expect judge_shape(pile_at(5, [5, 35, 0, 0, 55, 5]), twins()) == :shifted(:left)
+  expect judge_shape(pile_at(5, [5, 15, 0, 0, 40, 40]), twins()) == :too_narrow
 }
 
 test "two humps that are drawn in the wrong place weren't missed" {
