@@ -1,5 +1,5 @@
 import ./outskirts { fringes }
-import ./samples { landings_at, pile_at }
+import ./samples { guesses_and_heaps, landings_at, pile_at }
 
 // The bell is centered on bin 8, with four outliers on each side.
 fn bell() -> Pile { pile_at(4, [1, 3, 11, 20, 30, 20, 11, 3, 1]) }
@@ -25,6 +25,17 @@ test "of three humps, the bins that are named lie beyond the deepest valley" {
     == :missed_hump(:right, Stretch { start: 8, end: 17 })
   expect judge_shape(pile_at(8, [50, 50]), heap)
     == :missed_hump(:left, Stretch { start: 0, end: 6 })
+}
+
+test "where the readings miss different humps, the leftmost one names the side" {
+  heap = pile_at(3, [15, 15, 0, 0, 20, 20, 0, 0, 15, 15])
+  expect judge_shape(pile_at(7, [50, 50]), heap)
+    == :missed_hump(:left, Stretch { start: 0, end: 5 })
+}
+
+test "humps that only some readings miss are blurred, at the leftmost valley that says so" {
+  heap = pile_at(2, [25, 25, 0, 0, 0, 0, 0, 0, 0, 0, 25, 25])
+  expect judge_shape(pile_at(4, [10; 10]), heap) == :blurred_humps(Stretch { start: 6, end: 8 })
 }
 
 test "one mound over two humps blurs them, and even a shallow dip catches them" {
@@ -146,4 +157,77 @@ test "a sketch follows them once it leans 0.25 bins the same way" {
   expect judge(leaning(24), bell(), rightward).recency == :resisted(:right)
   expect judge(leaning(25), bell(), rightward).recency == :followed(:right)
   expect judge(leaning(-25), bell(), rightward).recency == :resisted(:right)
+}
+
+// README.md's rules for the shape, done slowly. They share no code with humps.stet.
+fn pair_at(pile: Pile, bin: Int) -> Int { pile.counts[bin..bin + 2].sum() }
+
+fn model_depth(pile: Pile, humps: Humps) -> Int {
+  min(pair_at(pile, humps.left), pair_at(pile, humps.right)) - pair_at(pile, humps.valley)
+}
+
+fn model_readings(pile: Pile) -> List<Humps> {
+  pairs = List.filled_by(16, bin => pair_at(pile, bin))
+  var all = List<Humps>()
+  for valley in 2..14 {
+    for left in 0..valley - 1 {
+      for right in valley + 2..16 {
+        if min(pairs[left], pairs[right]) >= max(10, 2 * pairs[valley])
+            and pairs[..valley - 1].max() == pairs[left]
+            and pairs[valley + 2..].max() == pairs[right] {
+          all.push(Humps { left, valley, right })
+        }
+      }
+    }
+  }
+
+  all.filter(humps => all.all(other => model_depth(pile, other) <= model_depth(pile, humps)))
+}
+
+fn model_verdict(guess: Pile, heap: Pile, humps: Humps) -> Shape? {
+  valley = Stretch { start: humps.valley, end: humps.valley + 2 }
+  for (side, start, end) in [(Side.left, 0, valley.start), (Side.right, valley.end, 17)] {
+    if 3 * guess.counts[start..end].sum() < heap.counts[start..end].sum() {
+      return :missed_hump(side, Stretch { start, end })
+    }
+  }
+
+  if model_depth(guess, humps) >= 3 { return :both_humps(valley) }
+  if has_dip_within(guess, heap) or not model_readings(guess).is_empty() { return none }
+  if guess.beads_in(valley) - heap.beads_in(valley) >= 6 { :blurred_humps(valley) } else { none }
+}
+
+fn model_fault(guess: Pile, heap: Pile) -> Shape? {
+  if heap.center() - guess.center() >= 60 { return :shifted(:left) }
+  if guess.center() - heap.center() >= 60 { return :shifted(:right) }
+  if 100 * guess.spread() > 125 * heap.spread() { return :too_wide }
+  if 100 * heap.spread() > 125 * guess.spread() { :too_narrow } else { none }
+}
+
+fn model_shape(guess: Pile, heap: Pile) -> Shape {
+  if guess == heap { return :exact }
+  verdicts = model_readings(heap).map(humps => model_verdict(guess, heap, humps))
+  for verdict in verdicts {
+    if verdict is some(:both_humps(bins)) { return model_fault(guess, heap) else :both_humps(bins) }
+  }
+
+  is_missed = verdicts.all(verdict => verdict is some(:missed_hump(_, _)))
+  for verdict in verdicts {
+    if verdict is some(shape) and (is_missed or shape is :blurred_humps(_)) { return shape }
+  }
+
+  for drawn in model_readings(guess) {
+    if verdicts.is_empty() and pair_at(heap, drawn.valley) - pair_at(guess, drawn.valley) >= 6 {
+      return :false_valley(Stretch { start: drawn.valley, end: drawn.valley + 2 })
+    }
+  }
+
+  model_fault(guess, heap) else :close
+}
+
+test "the verdict on the shape, with its side and its bins, agrees with a slow model" (show: u16) {
+  for (guess, heap) in guesses_and_heaps(show) {
+    expect readings_of(heap) == model_readings(heap)
+    expect judge_shape(guess, heap) == model_shape(guess, heap)
+  }
 }
