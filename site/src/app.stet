@@ -8,7 +8,10 @@ import ./lineup { Lineup }
 import ./masthead { Masthead }
 import ./panel { Panel }
 import ./rules/play { Play }
+import ./speaker { Speaker, WebAudio }
 import ./stage { Stage }
+
+with Speaker = WebAudio {}
 
 const config = site.Config { base: "./" }
 

@@ -1,25 +1,12 @@
 // Each bin has its own note, from low on the left to high on the right, so a heap can be heard.
-import browser
 import ./memory
 import ./rules/pile { Bin, bin_count }
+import ./speaker { Speaker, Tone }
 
 const lowest_note = 196.0
 const pentatonic_steps = [0, 2, 4, 7, 9]
 
-var audio: AudioContext? = none
-
-// A browser allows sound only after a click or a key press, so this has to be called from one.
-pub action wake() {
-  overlap if running
-
-  if @audio is none and window.supports("AudioContext") { @audio = AudioContext() }
-  context = @audio else return
-
-  // A phone suspends the sound for a call. If it won't resume, the game goes on in silence.
-  if context.state != :running {
-    await context.resume() catch _ { return }
-  }
-}
+pub fn wake() { Speaker.wake() }
 
 // One bead rings in the slot, while the next rattles among the pegs.
 pub fn play_bead(bin: Bin) {
@@ -50,17 +37,5 @@ fn pan_of(bin: Bin) -> F64 { 1.6 * F64(bin) / F64(bin_count - 1) - 0.8 }
 
 fn play(frequency: F64, pan: F64, volume: F64 = 0.1, length: F64 = 0.1, delay: F64 = 0.0) {
   if memory.is_muted { return }
-  context = @audio else return
-  start = context.current_time + delay
-  tone = OscillatorNode(context, frequency: frequency)
-  envelope = GainNode(context, gain: 0.0)
-  envelope.gain.set_value_at_time(0.0, start)
-  envelope.gain.linear_ramp_to_value_at_time(volume, start + 0.003)
-  envelope.gain.exponential_ramp_to_value_at_time(0.0005, start + length)
-  panner = StereoPannerNode(context, pan: pan)
-  tone.connect(envelope)
-  envelope.connect(panner)
-  panner.connect(context.destination)
-  tone.start(start)
-  tone.stop(start + length)
+  Speaker.ring(Tone { frequency, pan, volume, length, delay })
 }
