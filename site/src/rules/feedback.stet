@@ -1,7 +1,7 @@
 // What a guess got right and wrong. This sees only the beads that fell, and never the ramps.
 import ./humps {
-  Humps, dips_within, has_dip_within, has_two_humps, holds_left_hump, holds_right_hump,
-  leaves_out_a_hump, lies_between_humps, readings_of,
+  Humps, dips_at_valley, dips_within, has_dip_within, has_two_humps, holds_left_hump,
+  holds_right_hump, is_reading, leaves_out_a_hump, lies_between_humps, readings_of,
 }
 import ./outskirts { beads_on_fringes, outlying_beads }
 import ./pile { Bin, Pile, Stretch }
@@ -89,12 +89,52 @@ spec fn falls_and_rises(counts: [Int]) -> Bool {
   }
 }
 
+// Which of the verdicts that are true of two piles is the one to give.
+spec fn Shape.is_due(self, guess: Pile, heap: Pile) -> Bool {
+  broad = judge_center_and_width(guess, heap)
+  if guess == heap { return self == :exact }
+  if any_reading_catches(guess, heap) {
+    return if broad == :close { self is :both_humps(_) } else { self == broad }
+  }
+
+  if every_reading_misses(guess, heap) { return self is :missed_hump(_, _) }
+  if any_reading_blurs(guess, heap) { return self is :blurred_humps(_) }
+  if not has_two_humps(heap) and any_reading_digs(guess, heap) { return self is :false_valley(_) }
+  self == broad
+}
+
+spec fn any_reading_catches(guess: Pile, heap: Pile) -> Bool {
+  any humps: Humps {
+    is_reading(heap, humps) and judge_humps(guess, heap, humps) is some(:both_humps(_))
+  }
+}
+
+spec fn every_reading_misses(guess: Pile, heap: Pile) -> Bool {
+  has_two_humps(heap)
+    and (every humps: Humps {
+      if is_reading(heap, humps) { judge_humps(guess, heap, humps) is some(:missed_hump(_, _)) }
+    })
+}
+
+spec fn any_reading_blurs(guess: Pile, heap: Pile) -> Bool {
+  any humps: Humps {
+    is_reading(heap, humps) and judge_humps(guess, heap, humps) is some(:blurred_humps(_))
+  }
+}
+
+spec fn any_reading_digs(guess: Pile, heap: Pile) -> Bool {
+  any drawn: Humps {
+    is_reading(guess, drawn) and heap.beads_in(drawn.floor()) >= guess.beads_in(drawn.floor()) + 6
+  }
+}
+
 // A valley has to be off by this many beads to be worth a mention.
 const valley_margin = 6
 
 fn judge_shape(guess: Pile, heap: Pile) -> Shape {
   claim result.is_true_of(guess, heap)
   claim if leaves_out_a_hump(guess, heap) { result is :missed_hump(_, _) }
+  claim result.is_due(guess, heap)
 
   if guess == heap { return :exact }
   broad = judge_center_and_width(guess, heap)
@@ -114,6 +154,9 @@ fn judge_center_and_width(guess: Pile, heap: Pile) -> Shape {
 fn is_much_wider(pile: Pile, other: Pile) -> Bool { 4 * pile.spread() > 5 * other.spread() }
 
 fn judge_drawn_valleys(guess: Pile, heap: Pile) -> Shape? {
+  claim (result is not none) == any_reading_digs(guess, heap)
+  claim result is none or (result is some(:false_valley(bins)) and lies_between_humps(guess, bins))
+
   for drawn in readings_of(guess) {
     valley = drawn.floor()
     if heap.beads_in(valley) >= guess.beads_in(valley) + valley_margin {
@@ -127,16 +170,34 @@ fn judge_drawn_valleys(guess: Pile, heap: Pile) -> Shape? {
 // Every reading counts, so that a tie favors neither side. The evidence is that of the leftmost one
 // that gives the verdict.
 fn judge_readings(guess: Pile, heap: Pile, readings: [Humps]) -> Shape? {
-  verdicts = readings.filter_map(humps => judge_humps(guess, heap, humps))
-  if verdicts.first_where(shape => shape is :both_humps(_)) is some(caught) { return caught }
-  if verdicts.count(shape => shape is :missed_hump(_, _)) == readings.size {
-    return verdicts.first()
+  proved require has_two_humps(heap) and not readings.is_empty()
+  proved require every humps: Humps { readings.has(humps) == is_reading(heap, humps) }
+  claim result is none or (any humps in readings { judge_humps(guess, heap, humps) == result })
+  claim if any_reading_catches(guess, heap) {
+    result is some(:both_humps(_))
+  } else if every_reading_misses(guess, heap) {
+    result is some(:missed_hump(_, _))
+  } else if any_reading_blurs(guess, heap) {
+    result is some(:blurred_humps(_))
+  } else {
+    result is none
   }
 
-  verdicts.first_where(shape => shape is :blurred_humps(_))
+  verdicts = readings.map(humps => judge_humps(guess, heap, humps))
+  if verdicts.first_where(said => said is some(:both_humps(_))) is some(caught) { return caught }
+  if verdicts.all(said => said is some(:missed_hump(_, _))) { return verdicts[0] }
+  try verdicts.first_where(said => said is some(:blurred_humps(_)))
 }
 
 fn judge_humps(guess: Pile, heap: Pile, humps: Humps) -> Shape? {
+  claim if is_reading(heap, humps) and result is some(shape) {
+    shape.is_true_of(guess, heap) or (shape is :both_humps(_) and not is_about_right(guess, heap))
+  }
+
+  claim if is_reading(heap, humps) and leaves_out_a_hump(guess, heap) {
+    result is some(:missed_hump(_, _))
+  }
+
   (left, valley, right) = (humps.left_side(), humps.floor(), humps.right_side())
   if is_mostly_missing(guess.beads_in(left), heap.beads_in(left)) {
     return :missed_hump(:left, left)
@@ -147,7 +208,11 @@ fn judge_humps(guess: Pile, heap: Pile, humps: Humps) -> Shape? {
   }
 
   // Rounding a sketch can leave a dent of a bead or two that nobody drew.
-  if humps.depth(guess) > 2 { return :both_humps(valley) }
+  if humps.depth(guess) > 2 {
+    proof dips_at_valley(guess, heap, humps)
+    return :both_humps(valley)
+  }
+
   is_filled_in = guess.beads_in(valley) >= heap.beads_in(valley) + valley_margin
   is_one_mound = readings_of(guess).is_empty() and not has_dip_within(guess, heap)
   if is_filled_in and is_one_mound { :blurred_humps(valley) } else { none }

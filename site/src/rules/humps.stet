@@ -79,33 +79,79 @@ pub spec fn dips_within(guess: Pile, heap: Pile) -> Bool {
   }
 }
 
+// A guess that's three beads lower in the heap's valley than at its humps has such a dip.
+pub proof fn dips_at_valley(guess: Pile, heap: Pile, humps: Humps) {
+  require humps.depth(guess) > 2
+  claim if is_reading(heap, humps) { dips_within(guess, heap) }
+
+  if is_reading(heap, humps) {
+    (counts, left, valley, right) = (guess.counts, humps.left, humps.valley, humps.right)
+    low = if counts[valley] <= counts[valley + 1] { valley } else { valley + 1 }
+    prove heap.counts[..low].sum() >= 10 and heap.counts[low + 1..].sum() >= 10
+    prove max(counts[left], counts[left + 1]) >= counts[low] + 2
+    prove max(counts[right], counts[right + 1]) >= counts[low] + 2
+    prove any bin in 0..low { counts[bin] >= counts[low] + 2 }
+    prove any bin in low + 1..bin_count { counts[bin] >= counts[low] + 2 }
+  }
+}
+
 // A reading picks one of the deepest valleys, and one of the fullest pairs on each side of it.
-// These are all of them, from left to right.
+pub spec fn is_reading(pile: Pile, humps: Humps) -> Bool {
+  are_fullest_humps(pile, humps)
+    and (every other: Humps {
+      if are_fullest_humps(pile, other) { other.depth(pile) <= humps.depth(pile) }
+    })
+}
+
+spec fn are_fullest_humps(pile: Pile, humps: Humps) -> Bool {
+  are_humps(pile.counts, humps.left, humps.valley, humps.right)
+    and is_fullest(pile, humps.left, 0, humps.valley - 2)
+    and is_fullest(pile, humps.right, humps.valley + 2, bin_count - 2)
+}
+
+spec fn is_fullest(pile: Pile, pair: Pair, first: Int, last: Int) -> Bool {
+  first <= pair <= last
+    and (every other: Pair {
+      if first <= other <= last { beads_at(pile, other) <= beads_at(pile, pair) }
+    })
+}
+
+// All of a pile's readings, from left to right.
 pub fn readings_of(pile: Pile) -> List<Humps> {
   claim result.is_empty() == not has_two_humps(pile)
-  claim every humps in result {
-    are_humps(pile.counts, humps.left, humps.valley, humps.right)
-  }
+  claim every humps: Humps { result.has(humps) == is_reading(pile, humps) }
 
   var found = List<Humps>()
-  for valley in 2..bin_count - 3 { found.append(humps_around(pile, valley)) }
+  for valley in 2..bin_count - 3 {
+    invariant found.is_empty()
+      == (every earlier in 0..valley { not is_valley(pile.counts, earlier) })
+    invariant every humps: Humps {
+      found.has(humps) == (humps.valley < valley and are_fullest_humps(pile, humps))
+    }
+
+    found.append(humps_around(pile, valley))
+  }
 
   deepest = found.map(humps => humps.depth(pile)).max()
   found.filter(humps => humps.depth(pile) == deepest)
 }
 
-// Each choice of the fullest pairs on the two sides, or none if this is no valley.
 fn humps_around(pile: Pile, valley: Pair) -> List<Humps> {
-  var found = List<Humps>()
-  for left in fullest_pairs(pile, 0, valley - 2) {
-    for right in fullest_pairs(pile, valley + 2, bin_count - 2) {
-      humps = Humps { left, valley, right }
-      lower = humps.lower_top(pile)
-      if lower >= smallest_hump and 2 * beads_at(pile, valley) <= lower { found.push(humps) }
-    }
+  require 2 <= valley < bin_count - 3
+  claim result.is_empty() == not is_valley(pile.counts, valley)
+  claim every humps: Humps {
+    result.has(humps) == (humps.valley == valley and are_fullest_humps(pile, humps))
   }
 
-  found
+  lefts = fullest_pairs(pile, 0, valley - 2)
+  rights = fullest_pairs(pile, valley + 2, bin_count - 2)
+  lower = min(beads_at(pile, lefts[0]), beads_at(pile, rights[0]))
+  if lower < smallest_hump or 2 * beads_at(pile, valley) > lower { return [] }
+  prove every left in lefts {
+    every right in rights { are_fullest_humps(pile, Humps { left, valley, right }) }
+  }
+
+  lefts.flat_map(left => rights.map(right => Humps { left, valley, right }))
 }
 
 pub fn has_dip_within(guess: Pile, heap: Pile) -> Bool {
@@ -124,20 +170,32 @@ pub fn has_dip_within(guess: Pile, heap: Pile) -> Bool {
 fn rises_above(counts: [Int], floor: Int) -> Bool { counts.any(count => count > floor + 1) }
 
 // How far a pile dips between these two places. It's negative if the pile rises there.
-pub fn Humps.depth(self, pile: Pile) -> Int { @lower_top(pile) - beads_at(pile, @valley) }
-
-fn Humps.lower_top(self, pile: Pile) -> Int { min(beads_at(pile, @left), beads_at(pile, @right)) }
+pub fn Humps.depth(self, pile: Pile) -> Int {
+  min(beads_at(pile, @left), beads_at(pile, @right)) - beads_at(pile, @valley)
+}
 
 fn beads_at(pile: Pile, pair: Pair) -> Int { pile.counts[pair] + pile.counts[pair + 1] }
 
 fn fullest_pairs(pile: Pile, first: Pair, last: Pair) -> List<Pair> {
-  var fullest = List<Pair>(), most = 0
+  require first <= last
+  claim not result.is_empty()
+  claim every pair: Pair { result.has(pair) == is_fullest(pile, pair, first, last) }
+
+  var fullest = List<Pair>(), top = first
   for pair in first..=last {
-    beads = beads_at(pile, pair)
-    if beads > most { fullest.clear() }
-    most = max(most, beads)
-    if beads == most { fullest.push(pair) }
+    invariant is_fullest(pile, top, first, max(first, pair - 1))
+
+    if beads_at(pile, pair) > beads_at(pile, top) { top = pair }
   }
 
+  for pair in first..=last {
+    invariant every other: Pair {
+      fullest.has(other) == (first <= other < pair and beads_at(pile, other) == beads_at(pile, top))
+    }
+
+    if beads_at(pile, pair) == beads_at(pile, top) { fullest.push(pair) }
+  }
+
+  prove fullest.has(top)
   fullest
 }

@@ -74,12 +74,19 @@ pub fn Pile.center(self) -> Int {
 
 // How far the average bead is from the center, in hundredths of a bin.
 pub fn Pile.spread(self) -> Int {
+  claim result
+    == range_list(0, bin_count)
+        .sum(bin => (100 * bin - @center()).abs() * (@counts.get(bin) else 0))
+      / 100
+  claim result >= 0
   claim never panics
 
   center = @center()
   var total = 0
   for bin, count in @counts {
     invariant 0 <= total <= 100 * bin_count * @counts[..bin].sum()
+    invariant total
+      == range_list(0, bin).sum(done => (100 * done - center).abs() * (@counts.get(done) else 0))
 
     total += (100 * bin - center).abs() * count
   }
