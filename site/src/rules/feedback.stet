@@ -63,6 +63,7 @@ pub spec fn is_about_right(guess: Pile, heap: Pile) -> Bool {
 pub fn judge(guess: Pile, heap: Pile, recent: [Bin]) -> Feedback {
   claim if result.shape.is_about_humps() { has_two_humps(heap) }
   claim result.shape.is_true_of(guess, heap)
+  claim result.shape.is_due(guess, heap)
   claim result.outliers == outliers_by_rule(guess, heap)
   claim result.recency == recency_by_rule(guess, heap, recent)
 
@@ -90,7 +91,7 @@ spec fn falls_and_rises(counts: [Int]) -> Bool {
 }
 
 // Which of the verdicts that are true of two piles is the one to give.
-spec fn Shape.is_due(self, guess: Pile, heap: Pile) -> Bool {
+internal spec fn Shape.is_due(self, guess: Pile, heap: Pile) -> Bool {
   broad = judge_center_and_width(guess, heap)
   if guess == heap { return self == :exact }
   if any_reading_catches(guess, heap) {
@@ -103,26 +104,33 @@ spec fn Shape.is_due(self, guess: Pile, heap: Pile) -> Bool {
   self == broad
 }
 
-spec fn any_reading_catches(guess: Pile, heap: Pile) -> Bool {
+// What one reading of the heap says of the guess.
+internal spec fn verdict_of(guess: Pile, heap: Pile, humps: Humps) -> Shape? {
+  opaque
+
+  judge_humps(guess, heap, humps, not has_two_humps(guess) and not dips_within(guess, heap))
+}
+
+internal spec fn any_reading_catches(guess: Pile, heap: Pile) -> Bool {
   any humps: Humps {
-    is_reading(heap, humps) and judge_humps(guess, heap, humps) is some(:both_humps(_))
+    is_reading(heap, humps) and verdict_of(guess, heap, humps) is some(:both_humps(_))
   }
 }
 
-spec fn every_reading_misses(guess: Pile, heap: Pile) -> Bool {
+internal spec fn every_reading_misses(guess: Pile, heap: Pile) -> Bool {
   has_two_humps(heap)
     and (every humps: Humps {
-      if is_reading(heap, humps) { judge_humps(guess, heap, humps) is some(:missed_hump(_, _)) }
+      if is_reading(heap, humps) { verdict_of(guess, heap, humps) is some(:missed_hump(_, _)) }
     })
 }
 
-spec fn any_reading_blurs(guess: Pile, heap: Pile) -> Bool {
+internal spec fn any_reading_blurs(guess: Pile, heap: Pile) -> Bool {
   any humps: Humps {
-    is_reading(heap, humps) and judge_humps(guess, heap, humps) is some(:blurred_humps(_))
+    is_reading(heap, humps) and verdict_of(guess, heap, humps) is some(:blurred_humps(_))
   }
 }
 
-spec fn any_reading_digs(guess: Pile, heap: Pile) -> Bool {
+internal spec fn any_reading_digs(guess: Pile, heap: Pile) -> Bool {
   any drawn: Humps {
     is_reading(guess, drawn) and heap.beads_in(drawn.floor()) >= guess.beads_in(drawn.floor()) + 6
   }
@@ -144,7 +152,7 @@ fn judge_shape(guess: Pile, heap: Pile) -> Shape {
   if shape is :both_humps(_) and broad != :close { broad } else { shape }
 }
 
-fn judge_center_and_width(guess: Pile, heap: Pile) -> Shape {
+internal fn judge_center_and_width(guess: Pile, heap: Pile) -> Shape {
   shift = guess.center() - heap.center()
   if shift.abs() >= 60 { return :shifted(side_of(shift)) }
   if is_much_wider(guess, heap) { return :too_wide }
@@ -172,7 +180,7 @@ fn judge_drawn_valleys(guess: Pile, heap: Pile) -> Shape? {
 fn judge_readings(guess: Pile, heap: Pile, readings: [Humps]) -> Shape? {
   proved require has_two_humps(heap) and not readings.is_empty()
   proved require every humps: Humps { readings.has(humps) == is_reading(heap, humps) }
-  claim result is none or (any humps in readings { judge_humps(guess, heap, humps) == result })
+  claim result is none or (any humps in readings { verdict_of(guess, heap, humps) == result })
   claim if any_reading_catches(guess, heap) {
     result is some(:both_humps(_))
   } else if every_reading_misses(guess, heap) {
@@ -183,13 +191,16 @@ fn judge_readings(guess: Pile, heap: Pile, readings: [Humps]) -> Shape? {
     result is none
   }
 
-  verdicts = readings.map(humps => judge_humps(guess, heap, humps))
+  is_one_mound = readings_of(guess).is_empty() and not has_dip_within(guess, heap)
+  verdicts = readings.map(humps => judge_humps(guess, heap, humps, is_one_mound))
+  prove every i in 0..readings.size { verdicts[i] == verdict_of(guess, heap, readings[i]) }
   if verdicts.first_where(said => said is some(:both_humps(_))) is some(caught) { return caught }
   if verdicts.all(said => said is some(:missed_hump(_, _))) { return verdicts[0] }
   try verdicts.first_where(said => said is some(:blurred_humps(_)))
 }
 
-fn judge_humps(guess: Pile, heap: Pile, humps: Humps) -> Shape? {
+fn judge_humps(guess: Pile, heap: Pile, humps: Humps, is_one_mound: Bool) -> Shape? {
+  proved require is_one_mound == (not has_two_humps(guess) and not dips_within(guess, heap))
   claim if is_reading(heap, humps) and result is some(shape) {
     shape.is_true_of(guess, heap) or (shape is :both_humps(_) and not is_about_right(guess, heap))
   }
@@ -214,7 +225,6 @@ fn judge_humps(guess: Pile, heap: Pile, humps: Humps) -> Shape? {
   }
 
   is_filled_in = guess.beads_in(valley) >= heap.beads_in(valley) + valley_margin
-  is_one_mound = readings_of(guess).is_empty() and not has_dip_within(guess, heap)
   if is_filled_in and is_one_mound { :blurred_humps(valley) } else { none }
 }
 

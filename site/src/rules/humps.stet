@@ -1,6 +1,6 @@
 // Whether a pile has a second hump. A hundred beads make a ragged pile, so bins are judged in
 // pairs, and a notch or a few strays don't count.
-import ./pile { Pile, Stretch, bin_count }
+import ./pile { Bin, Pile, Stretch, bin_count }
 
 const smallest_hump = 10
 
@@ -71,12 +71,14 @@ pub spec fn leaves_out_a_hump(guess: Pile, heap: Pile) -> Bool {
 // The guess dips at a bin that has at least ten of the heap's beads on each side. A dent of one
 // bead doesn't count, since rounding a sketch can leave that.
 pub spec fn dips_within(guess: Pile, heap: Pile) -> Bool {
-  any low in 0..bin_count {
-    heap.counts[..low].sum() >= 10
-      and heap.counts[low + 1..].sum() >= 10
-      and (any left in 0..low { guess.counts[left] >= guess.counts[low] + 2 })
-      and (any right in low + 1..bin_count { guess.counts[right] >= guess.counts[low] + 2 })
-  }
+  any low in 0..bin_count { dips_at(guess, heap, low) }
+}
+
+internal spec fn dips_at(guess: Pile, heap: Pile, low: Bin) -> Bool {
+  heap.counts[..low].sum() >= 10
+    and heap.counts[low + 1..].sum() >= 10
+    and (any left in 0..low { guess.counts[left] >= guess.counts[low] + 2 })
+    and (any right in low + 1..bin_count { guess.counts[right] >= guess.counts[low] + 2 })
 }
 
 // A guess that's three beads lower in the heap's valley than at its humps has such a dip.
@@ -103,7 +105,7 @@ pub spec fn is_reading(pile: Pile, humps: Humps) -> Bool {
     })
 }
 
-spec fn are_fullest_humps(pile: Pile, humps: Humps) -> Bool {
+internal spec fn are_fullest_humps(pile: Pile, humps: Humps) -> Bool {
   are_humps(pile.counts, humps.left, humps.valley, humps.right)
     and is_fullest(pile, humps.left, 0, humps.valley - 2)
     and is_fullest(pile, humps.right, humps.valley + 2, bin_count - 2)
@@ -174,7 +176,7 @@ pub fn Humps.depth(self, pile: Pile) -> Int {
   min(beads_at(pile, @left), beads_at(pile, @right)) - beads_at(pile, @valley)
 }
 
-fn beads_at(pile: Pile, pair: Pair) -> Int { pile.counts[pair] + pile.counts[pair + 1] }
+internal fn beads_at(pile: Pile, pair: Pair) -> Int { pile.counts[pair] + pile.counts[pair + 1] }
 
 fn fullest_pairs(pile: Pile, first: Pair, last: Pair) -> List<Pair> {
   require first <= last

@@ -18,6 +18,7 @@ pub type Outcome {
   }
   claim if @feedback.shape.is_about_humps() { has_two_humps(@heap) }
   claim @feedback.shape.is_true_of(@guess, @heap)
+  claim @feedback.shape.is_due(@guess, @heap)
   claim if leaves_out_a_hump(@guess, @heap) { @feedback.shape is :missed_hump(_, _) }
   claim (@feedback.shape == :exact) == (@guess == @heap)
   claim @feedback.outliers == outliers_by_rule(@guess, @heap)

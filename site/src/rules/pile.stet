@@ -58,7 +58,7 @@ pub fn Pile.beads_in(self, stretch: Stretch) -> Int {
 // Where the pile would balance, in hundredths of a bin from the middle of the first one.
 pub fn Pile.center(self) -> Int {
   // With a hundred beads, that's the sum of their bins.
-  claim result == range_list(0, bin_count).sum(bin => bin * (@counts.get(bin) else 0))
+  claim result == @moment(bin_count)
   claim 0 <= result <= bin_count * bead_count
   claim never panics
 
@@ -74,10 +74,7 @@ pub fn Pile.center(self) -> Int {
 
 // How far the average bead is from the center, in hundredths of a bin.
 pub fn Pile.spread(self) -> Int {
-  claim result
-    == range_list(0, bin_count)
-        .sum(bin => (100 * bin - @center()).abs() * (@counts.get(bin) else 0))
-      / 100
+  claim result == @distance(@center(), bin_count) / 100
   claim result >= 0
   claim never panics
 
@@ -85,11 +82,19 @@ pub fn Pile.spread(self) -> Int {
   var total = 0
   for bin, count in @counts {
     invariant 0 <= total <= 100 * bin_count * @counts[..bin].sum()
-    invariant total
-      == range_list(0, bin).sum(done => (100 * done - center).abs() * (@counts.get(done) else 0))
+    invariant total == @distance(center, bin)
 
     total += (100 * bin - center).abs() * count
   }
 
   total / bead_count
+}
+
+// What the bins before `end` add to the center, and to the distance from a point.
+internal spec fn Pile.moment(self, end: Int) -> Int {
+  range_list(0, end).sum(bin => bin * (@counts.get(bin) else 0))
+}
+
+internal spec fn Pile.distance(self, point: Int, end: Int) -> Int {
+  range_list(0, end).sum(bin => (100 * bin - point).abs() * (@counts.get(bin) else 0))
 }
