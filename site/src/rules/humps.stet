@@ -85,16 +85,6 @@ internal spec fn dips_at(guess: Pile, heap: Pile, low: Bin) -> Bool {
 pub proof fn dips_at_valley(guess: Pile, heap: Pile, humps: Humps) {
   require humps.depth(guess) > 2
   claim if is_reading(heap, humps) { dips_within(guess, heap) }
-
-  if is_reading(heap, humps) {
-    (counts, left, valley, right) = (guess.counts, humps.left, humps.valley, humps.right)
-    low = if counts[valley] <= counts[valley + 1] { valley } else { valley + 1 }
-    prove heap.counts[..low].sum() >= 10 and heap.counts[low + 1..].sum() >= 10
-    prove max(counts[left], counts[left + 1]) >= counts[low] + 2
-    prove max(counts[right], counts[right + 1]) >= counts[low] + 2
-    prove any bin in 0..low { counts[bin] >= counts[low] + 2 }
-    prove any bin in low + 1..bin_count { counts[bin] >= counts[low] + 2 }
-  }
 }
 
 // A reading picks one of the deepest valleys, and one of the fullest pairs on each side of it.
@@ -198,6 +188,5 @@ fn fullest_pairs(pile: Pile, first: Pair, last: Pair) -> List<Pair> {
     if beads_at(pile, pair) == beads_at(pile, top) { fullest.push(pair) }
   }
 
-  prove fullest.has(top)
   fullest
 }

@@ -32,8 +32,6 @@ pub proof fn mirror_keeps_shape(guess: Pile, heap: Pile, guess_image: Pile, heap
     }
   }
 
-  prove mirrors(guess, guess_image) and mirrors(heap, heap_image)
-  prove (guess == heap) == (guess_image == heap_image)
   prove are_alike(
     judge_center_and_width(guess_image, heap_image),
     judge_center_and_width(guess, heap),
@@ -68,9 +66,6 @@ proof fn mirror_keeps_verdicts(guess: Pile, heap: Pile, guess_image: Pile, heap_
   prove every humps: Humps {
     guess_image.beads_in(mirrored(humps).floor()) == guess.beads_in(humps.floor())
       and heap_image.beads_in(mirrored(humps).floor()) == heap.beads_in(humps.floor())
-  } by {
-    mirror_swaps_sides(guess, guess_image, humps)
-    mirror_swaps_sides(heap, heap_image, humps)
   }
 }
 
@@ -90,6 +85,8 @@ proof fn mirror_keeps_verdict(
   mirror_swaps_sides(guess, guess_image, humps)
   mirror_swaps_sides(heap, heap_image, humps)
   mirror_keeps_readings(guess, guess_image)
+
+  // Each pile is the other's image, so a dip carries over both ways.
   mirror_keeps_dips(guess, heap, guess_image, heap_image)
   mirror_keeps_dips(guess_image, heap_image, guess, heap)
 }
@@ -124,9 +121,7 @@ proof fn mirror_keeps_dips(guess: Pile, heap: Pile, guess_image: Pile, heap_imag
   prove every low in 0..bin_count {
     if dips_at(guess, heap, low) { dips_at(guess_image, heap_image, bin_count - 1 - low) }
   } by {
-    prove every bin in 0..bin_count { guess_image.counts[bin_count - 1 - bin] == guess.counts[bin] }
     mirror_keeps_beads(heap, heap_image, low)
-    mirror_keeps_beads(heap, heap_image, low + 1)
   }
 }
 
@@ -137,7 +132,6 @@ proof fn mirror_swaps_sides(pile: Pile, image: Pile, humps: Humps) {
   claim image.beads_in(mirrored(humps).right_side()) == pile.beads_in(humps.left_side())
 
   mirror_keeps_beads(pile, image, humps.valley)
-  mirror_keeps_beads(pile, image, humps.valley + 2)
 }
 
 spec fn mirrors(image: Pile, pile: Pile) -> Bool {
@@ -151,7 +145,6 @@ proof fn mirror_keeps_measures(pile: Pile, image: Pile) {
   claim image.spread() == pile.spread()
 
   mirror_keeps_moments(pile, image, pile.center(), bin_count)
-  prove image.center() == 100 * (bin_count - 1) - pile.center()
 }
 
 proof fn mirror_keeps_moments(pile: Pile, image: Pile, point: Int, end: Int) {
