@@ -10,17 +10,11 @@ A show is five boards. At the end you see your habits, and can copy a link that 
 
     stet run --watch    # serves it at http://127.0.0.1:8080
     stet test           # runs the tests, which need Node 22.15 or later and Chromium
+    stet test --scripts # also listens to the built site, which needs Python 3.10 or later
     stet prove          # proves the claims
     stet release        # writes the site to site/dist
 
 It's written in Stet, whose pages are experimental. It has only been tried in Chromium.
-
-## Questions for the owner
-
-SPEC.md doesn't settle these.
-
-- **Should unfinished work last longer?** A reload loses a sketch whose curtain hasn't lifted, Wipe can't be undone, and closing the tab loses its shows. "Five new boards" replaces the tab's own show, even from the end of a friend's. The alternative is to save sketches too, and keep a list of shows in the browser.
-- **Should a replay count toward the best total?** It does, so someone can see a show's heaps, and then play it perfectly in another tab. Leaving out shows that came by a link would stop that. Only a server could stop an edited total in a link.
 
 ## How the shape is judged
 
@@ -50,12 +44,15 @@ The proofs stop at the values that the page is given. No proof says what a view 
 - **The pile that's marked, saved and totaled is the one that the sketch made.** Lifting the curtain adds that pile to the show, as its guess at the board in the cabinet, and the two always hold the same marking. Nothing changes a show's guess after that, and its total is the sum of its scores. What's made for saving holds those guesses, reads back as them, and leaves every other show's as they were. That it reaches the browser's storage, and that a show's number gives the same boards again, is only tested.
 - **The score is the fewest one-bin moves.** The hops that are counted turn the guess into the heap without ever taking from an empty bin, and no shorter list of hops does.
 - **A missed second hump is mentioned only if the heap has one.** That's proved of a board's verdict, of its three headlines, and of a show's habits. A heap has two humps if two pairs of neighboring bins hold at least ten beads each, and a pair between them, the valley, holds at most half as many as either. This goes by the beads that fell, and not by the ramps.
+- **Left and right are judged alike.** Mirroring both the heap and the sketch gives the same kind of verdict on the shape, with "too far left" and "too far right" swapped. Its side, counts and bins needn't be mirrored, since they're the leftmost reading's. Putting that verdict into words is only tested.
+- **Every reading is found, and they decide in the order above.** What's proved of a single reading's verdict is below. Its other thresholds, and that the leftmost reading gives the evidence, are only tested.
+- **No sketch gets a tick for its shape if its center is 0.6 bins or more off, or either pile is over a quarter wider than the other.** A pile's width is how far its average bead is from its center, rounded down to a hundredth of a bin.
 - **The side and the bins that are named hold that hump,** and the sketch has under a third of the beads that fell in them. The sentence gives that side and both counts. Bins that are called a valley do lie between two humps: the sketch's if it dug too deep, and otherwise the heap's.
 - **A hump that's left out is called missed,** if the sketch has under a third of the beads on one side of each of the heap's valleys.
 - **A sketch is said to blur two humps only if it has no dip within the heap.** A dip is a bin that's at least two beads below some bin on each side, and it's within the heap if at least ten beads fell on each side of it. A sketch that "caught both humps" has such a dip, and at least a third of the beads on each side of the valley.
 - **Outliers** are the outermost beads, up to eight on each side, in bins that hold at most four. If an empty bin cuts any off from the heap, only those count. They loomed too large if the sketch has five more beads there, and half as many again. "There" runs from the wall to the last such bin, or to the empty one. They slipped your mind if at least three fell, and the sketch has under a third as many.
 - **The last ten** may have loomed too large if their center is 0.4 bins or more to one side of the heap's, and the sketch's is 0.25 or more to the same side. Both this verdict and that on outliers are proved to follow their rules exactly, and each gets its "loomed too large" headline just when it should. One sketch can't show why it was drawn that way, so the two are only signs.
-- A sketch that's judged too far to one side is 0.6 bins or more that way, and one that's judged too wide or too narrow is wider or narrower. One that "caught the broad shape" is under 0.6 bins off, and neither pile is over a quarter wider than the other. Measuring the width is only tested.
+- A sketch that's judged too far to one side is 0.6 bins or more that way, and one that's judged too wide or too narrow is wider or narrower.
 - A perfect guess is blamed for nothing.
 
 ## What's only tested
@@ -63,24 +60,29 @@ The proofs stop at the values that the page is given. No proof says what a view 
 - That two different boards look alike until the curtain lifts. site/src/hidden.tests makes the same moves on both, and at five moments compares the page's words and labels, the canvas's description, and every pixel of a shrunken canvas. It leaves out the slot while a bead is in it, and could miss a very small mark.
 - How beads fall, that each one flashes by in order, and which shapes the ramps tend to make.
 - Turning a pointer's stroke or the keys into heights, and that the keys can draw any pile.
-- That the animation plays the counted hops, and that the canvas and the page show the right beads and figures, and tint the bins of a missed hump.
-- Which other verdict on the shape is chosen, the rest of the wording, the ratings, how often each habit is counted, and the best total.
+- That the animation plays the counted hops, and that the canvas and the page show the right beads and figures, and tint the bins of a missed hump or of too deep a valley.
+- The exact verdict on the shape, with its side and its bins, against a slow model.
+- The rest of the wording, the ratings, how often each habit is counted, and the best total.
 - That a reload would bring back the show that's being played. Every page test checks this after each event.
 - That a page which Back restores catches up with later guesses, and so doesn't save over them. The tests imitate that, since their Back always reloads.
+- That each bead rings its own bin's note, in the order that they fell, and that nothing is played while the sound is off. site/src/sound.tests listens at the `Speaker` port, which package.stet makes the only way to Web Audio. site/test/listen.py names the notes in a recording of the built site.
 - Pausing, storage, links and the fit on a phone.
 
-The notes' pitches are tested, but nothing listens to the sound itself. It's checked at run time that the board which is brought on has been played, or is the next.
+Nothing tests that the sound comes back after a phone suspends it. It's checked at run time that the board which is brought on has been played, or is the next.
 
 ## Other rules
 
 - The beads wait while the tab is hidden or the help is open.
+- Turning the sound off lets a bead's note, or the curtain's flourish, finish if it has begun.
 - A guess is final once the curtain starts to rise. A reload keeps the tab's guesses, and starts an unfinished board over. The pace, the sound switch and the best total are kept in the browser. If a save fails, a notice says so and the game goes on.
 - A tab keeps the guesses at every show that it has played. A link opens the show that it names, and the address without one opens the show that the tab was dealt.
+- Unfinished work doesn't last, since a show takes only minutes. A reload loses a sketch whose curtain hasn't lifted, Wipe can't be undone, and closing the tab loses its shows. "Five new boards" replaces the tab's own show, even from the end of a friend's.
+- A replayed or linked show counts toward the best total, which only its player sees.
 - A friend's total is shown only with the show that their link names.
 - Nothing stops someone from replaying a show, working out its heaps from its number, or editing the total in a link.
 
 ## The code
 
-site/src/rules has the rules, with no vars or views, and site/src/paint draws the canvas. game.stet has the state, memory.stet has what's saved, and the files beside them have the views, the keys and the sound. Every move goes through rules/play.stet, which holds a show and its round together. What would give a heap away is `internal` to the rules, or is limited in package.stet.
+site/src/rules has the rules, with no vars or views, and site/src/paint draws the canvas. rules/mirror.stet is all proof, so nothing imports it. game.stet has the state, memory.stet has what's saved, and the files beside them have the views, the keys and the sound. Every move goes through rules/play.stet, which holds a show and its round together. What would give a heap away is `internal` to the rules, or is limited in package.stet.
 
 It uses Stet's look, icons, dialog, toasts, tooltips and shortcuts. The findings and the boards aren't `tabs`, since all three findings are read together, and a board can only be picked between rounds. The habits aren't a `data_table`, since they're three sentences with nothing to sort or filter.
