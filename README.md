@@ -6,7 +6,7 @@ A fairground game about picturing a pile that you never saw. A hundred beads rat
 2. **Draw the heap** on the curtain, with a mouse, a finger or the arrow keys, which take small steps with Shift. Only its shape matters.
 3. **Lift the curtain.** Your beads hop from bin to bin until they match the real heap, and the number of hops is your score. The doors then open on the ramps, and you learn whether outliers or the last ten beads loomed too large.
 
-A show is five boards. At the end you see your habits, and can copy a link that gives a friend the very same beads.
+A show is five boards. At the end you see your habits, and can copy a link that gives a friend the very same beads. Five boards can't tell a habit from luck, so "Your record" adds up your latest 100.
 
     stet run --watch    # serves it at http://127.0.0.1:8080
     stet test           # runs the tests, which need Node 22.15 or later and Chromium
@@ -34,6 +34,20 @@ Then the first of these that applies decides:
 Over a heap with one hump, the sketch dug too deep a valley if, in any of its own readings, at least six more beads fell in the valley than it has there. The side, the counts and the tinted bins come from the leftmost reading that gives the verdict.
 
 The sketch's humps aren't matched to the heap's. So a hump that's drawn so far off that every reading misses it is called missed, even if it has all of its beads.
+
+## Your record
+
+The browser keeps one record, which all tabs share.
+
+- A board enters it with its guess as its curtain starts to rise, and at no other time, even if its show is linked or is never finished.
+- A board is known by its show's number and its place there. Playing one that's in the record changes nothing in it, though the replay counts toward its show and the best total.
+- **It holds the latest 100 boards.** A new one pushes out the oldest, which is new again if it's replayed.
+- Two tabs never lose each other's boards, and nor does a page that Back restores.
+- A damaged entry is skipped, and a record that can't be read counts as empty.
+- It opens from beside the help button and from the end of a show, but not between the lift and the verdict.
+- It shows the number of boards, their average and its rating, a chart of the scores, and each kind of board, with the highest average first and ties in alphabetical order. From 20 boards on, it compares the latest ten with the ten before. Every average is rounded up to a whole hop.
+- It counts the three habits as a show does. With under 15 chances it's "Too soon to tell". Otherwise it's "A habit" if it happened on at least two fifths of them, and "Not a habit" if it didn't. One with no chances isn't mentioned.
+- "Clear the record" asks first, and empties it for every tab. The settings, the best total and every show's guesses stay.
 
 ## The rules, and what's proved
 
@@ -72,7 +86,8 @@ Nothing tests that the sound comes back after a phone suspends it. It's checked 
 
 ## Other rules
 
-- The beads wait while the tab is hidden or the help is open.
+- The beads wait while the tab is hidden, or the help or the record is open.
+- Each row of counts under the bins has a label, which covers no count. The marks for the real center and width stand out against any stack of beads.
 - Turning the sound off lets a bead's note, or the curtain's flourish, finish if it has begun.
 - A guess is final once the curtain starts to rise. A reload keeps the tab's guesses, and starts an unfinished board over. The pace, the sound switch and the best total are kept in the browser. If a save fails, a notice says so and the game goes on.
 - A tab keeps the guesses at every show that it has played. A link opens the show that it names, and the address without one opens the show that the tab was dealt.
