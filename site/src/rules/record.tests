@@ -1,0 +1,80 @@
+import random
+import ./samples { pile_at }
+import ./show { Show }
+import ./sketch { full_height }
+
+pub fn bell() -> Pile { pile_at(3, [4, 8, 12, 16, 20, 16, 12, 8, 4]) }
+
+pub fn entry_for(show: Int, position: Int, guess: Pile, time: Int = 0) -> Entry {
+  Entry { time, show, position, guess: guess.to_bytes() }
+}
+
+// The bell, on this many boards of shows 1, 2, 3 and so on.
+pub fn bells(count: Int) -> List<Entry> {
+  List.filled_by(count, i => entry_for(1 + i / 5, i % 5, bell(), time: i))
+}
+
+fn drawn(show: Int, position: Int, guess: Pile) -> Play {
+  var play = Play(Show.resumed(show, List.filled(position, bell().to_bytes())))
+  play.release_beads()
+  while play.round.phase == :watching { play.advance(1.0, :quick) }
+  for bin, count in guess.counts { play.nudge(bin, count * full_height / 100) }
+
+  play
+}
+
+pub fn lifted(show: Int, position: Int, guess: Pile) -> Play {
+  var play = drawn(show, position, guess)
+  play.lift_curtain()
+  play
+}
+
+test "a board enters with its guess, but only once its curtain has lifted" {
+  var record = Record {}
+  expect record.enter(drawn(7, 2, bell()), 50) is none and record.entries.is_empty()
+  expect record.enter(lifted(7, 2, bell()), 50) == entry_for(7, 2, bell(), time: 50)
+  expect record.entries == [entry_for(7, 2, bell(), time: 50)]
+}
+
+test "a replay changes nothing, until its board has been pushed out" {
+  var record = Record.from_saved(bells(100))
+  replay = lifted(1, 0, pile_at(6, [100]))
+  expect record.enter(replay, 100) is none and record.entries == bells(100)
+  _ = record.enter(lifted(21, 0, bell()), 100)
+  expect record.entries == bells(101)[1..]
+  _ = record.enter(replay, 101)
+  expect record.entries == bells(101)[2..] + [entry_for(1, 0, pile_at(6, [100]), time: 101)]
+}
+
+test "a board that's played after the clock was put back is still the latest" {
+  var record = Record.from_saved(bells(100))
+  entry = record.enter(lifted(0, 0, bell()), each(-5, 0, 99))
+  expect Record.from_saved(record.entries) == record and record.entries.last() == entry
+}
+
+test "the largest time doesn't stop later boards from entering in order" {
+  var record = Record.from_saved([entry_for(9, 0, bell(), time: Int.max_value())])
+  for show in [3, 2] { _ = record.enter(lifted(show, 0, bell()), 50) }
+  expect Record.from_saved(record.entries).entries.map(entry => entry.show) == [3, 2, 9]
+}
+
+test "in whatever order they're found, the first guesses at the latest boards count" (seed: u8) {
+  var saved = bells(102) + [entry_for(21, 1, pile_at(16, [100]), time: 102)]
+  var rng = random.new(seed)
+  rng.shuffle(edit saved)
+  expect Record.from_saved(saved).entries == bells(102)[2..]
+}
+
+test "tabs agree on which of two guesses in one millisecond counts" {
+  saved = [entry_for(1, 0, bell()), entry_for(1, 0, pile_at(6, [100]))]
+  expect Record.from_saved(saved) == Record.from_saved(saved.reversed())
+  expect Record.from_saved(saved).entries.size == 1
+}
+
+test "an entry can be read only if it has a whole guess at a board that a show has" {
+  position = each(-1, 0, 4, 5)
+  guess: List<u8> = each(bell().to_bytes(), [], [100], List.filled(17, u8(6)))
+  text = json.fill(`{"time": 0, "show": 1, "position": ?, "guess": ?}`, position, guess)
+  expect (json.try_decode<Entry>(text) is not none)
+    == (position is 0 | 4 and guess == bell().to_bytes())
+}
