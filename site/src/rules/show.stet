@@ -1,6 +1,6 @@
 // A show is five boards in a row, and its total is the sum of their scores.
 import ./board { Board, boards_for_show, boards_in_show }
-import ./humps { has_two_humps, readings_of }
+import ./habits { Habit, habits_in }
 import ./outcome { Outcome }
 import ./pile { Pile }
 import ./round { Round }
@@ -81,38 +81,4 @@ pub fn Show.total(self) -> Int {
   @outcomes.sum(outcome => outcome.score())
 }
 
-// How often the player made a mistake, out of the boards that gave them the chance to.
-pub data Habit { key label: Text, times: Int, chances: Int }
-
-// A mistake that there was no chance of isn't mentioned.
-pub fn Show.habits(self) -> List<Habit> {
-  claim every habit in result { habit.times <= habit.chances }
-
-  // The summary too mentions a missed hump only on account of heaps that have one.
-  claim every habit in result {
-    if habit.label.contains("hump") {
-      1 <= habit.chances
-        and habit.chances == @outcomes.count(outcome => has_two_humps(outcome.heap))
-    }
-  }
-
-  all = @outcomes.map(outcome => outcome.feedback)
-  habits = [
-    Habit {
-      label: "Outliers loomed too large",
-      times: all.count(feedback => feedback.outliers == :inflated),
-      chances: all.count(feedback => feedback.outliers != :absent),
-    },
-    Habit {
-      label: "You leaned with the last ten",
-      times: all.count(feedback => feedback.recency is :followed(_)),
-      chances: all.count(feedback => feedback.recency != :typical),
-    },
-    Habit {
-      label: "You missed a second hump",
-      times: all.count(feedback => feedback.shape.is_missed_hump()),
-      chances: @outcomes.count(outcome => not readings_of(outcome.heap).is_empty()),
-    },
-  ]
-  habits.filter(habit => habit.chances > 0)
-}
+pub fn Show.habits(self) -> List<Habit> { habits_in(@outcomes) }
