@@ -7,6 +7,7 @@ limits site
   only site/src/rules/outcome may use site/src/rules/board.Board.heap
   only site/src/game may use site/src/rules/play.Play.new
   only site/src/memory may use site/src/rules/show.Show.resumed
+  only site/src/memory may use site/src/rules/record.Record.from_saved
   // Every sound goes by way of the switch, and through the port where the tests listen.
   only site/src/sound may use site/src/speaker.Speaker.ring
   only site/src/speaker may use Media

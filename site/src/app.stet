@@ -4,8 +4,10 @@ import widgets/tooltips
 import ./game
 import ./help { Help }
 import ./keys
+import ./ledger { Ledger }
 import ./lineup { Lineup }
 import ./masthead { Masthead }
+import ./memory
 import ./panel { Panel }
 import ./rules/play { Play }
 import ./speaker { Speaker, WebAudio }
@@ -18,13 +20,17 @@ const config = site.Config { base: "./" }
 // No handler can lift the curtain except by the function that goes on to save the guess.
 claim never uses Play.lift_curtain except [game.lift_curtain]
 
+// Only lifting a curtain adds a board to the record.
+claim never uses memory.record_board except [game.lift_curtain]
+
 view Page() {
   <main on.keydown={keys.press(event)}>
     <Masthead/>
     <Stage/>
     <Panel/>
     <footer><Lineup/></footer>
-    if game.is_paused { <Help/> }
+    if game.cover == :help { <Help/> }
+    if game.cover == :record { <Ledger/> }
     <toasts.ToastList/>
     <tooltips.Tooltips/>
   </main>

@@ -40,6 +40,9 @@ pub view Finale() {
     <button on.click={await copy_challenge(@total)}>
       <Icon name={icons.link}/>"Challenge a friend"
     </button>
+    <button on.click={game.set_cover(:record)}>
+      <Icon name={icons.chart_column}/>"Your record"
+    </button>
   </div>
 }
 

@@ -13,8 +13,11 @@ live linked_show = router.query("show")?.to_int()
 var play = Play(memory.recall_show(@linked_show else memory.own_show else fresh_number()))
 pub var is_finale = @play.show.is_complete()
 
-// The game waits while the help covers it.
-pub var is_paused = false
+// The game waits while one of these covers it.
+pub type Cover = help | record
+
+pub var cover: Cover? = none
+pub live is_paused = @cover is not none
 
 // The bin that the arrow keys change, once they've been used.
 pub var cursor: Bin? = none
@@ -28,6 +31,9 @@ pub live round = @play.round
 pub live phase = @round.phase
 pub live verdict = @round.verdict
 pub live guess = @round.sketch().to_pile()
+
+// The record has the score as soon as the curtain starts to rise, and would spoil the surprise.
+pub live can_open_record = @phase != :lifting
 
 // The total of the friend whose link opened this show.
 pub live rival_total = if @linked_show == @show.number {
@@ -65,7 +71,7 @@ fn open_show(take opened: Show) {
 
 fn fresh_number() -> Int { Random.below(1_000_000) }
 
-pub fn set_paused(wanted: Bool) { @is_paused = wanted }
+pub fn set_cover(wanted: Cover?) { @cover = wanted }
 pub fn choose_topic(choice: Topic) { @topic = choice }
 
 pub fn advance(seconds: F64) {
@@ -101,6 +107,7 @@ pub fn lift_curtain() {
 
   // The guess is kept at once, so that a reload can't take it back.
   memory.keep_show(@show)
+  memory.record_board(@play)
 }
 
 pub fn skip_hops() {

@@ -4,7 +4,7 @@ import ./game
 import ./keys
 
 pub view Help() {
-  <dialog.Dialog aria-label="How it works" on.close={game.set_paused(false)}>
+  <dialog.Dialog aria-label="How it works" on.close={game.set_cover(none)}>
     <div class="help">
       <h2>"How it works"</h2>
       <p>
@@ -23,7 +23,7 @@ pub view Help() {
         " Each of the 17 bins has a note, from low on the left to high on the right."
       </p>
       <shortcuts.Sheet commands={keys.commands}/>
-      <button class="primary" on.click={game.set_paused(false)}>"Back to the game"</button>
+      <button class="primary" on.click={game.set_cover(none)}>"Back to the game"</button>
     </div>
   </dialog.Dialog>
 }

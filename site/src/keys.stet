@@ -23,7 +23,7 @@ pub const commands: List<Command<Key>> = [
 var listener = shortcuts.Listener()
 
 pub fn press(event: KeyEvent) {
-  if game.phase != :drawing { return }
+  if game.phase != :drawing or game.is_paused { return }
   key = @listener.press(event, commands) else return
   match key {
     :left => game.nudge(-1, 0)

@@ -17,9 +17,18 @@ pub view Masthead() {
     </button>
     <button
       class="ghost icon"
+      aria-label="Your record"
+      data-tip="Your record"
+      disabled={not game.can_open_record}
+      on.click={game.set_cover(:record)}
+    >
+      <Icon name={icons.chart_column}/>
+    </button>
+    <button
+      class="ghost icon"
       aria-label="How it works"
       data-tip="How it works"
-      on.click={game.set_paused(true)}
+      on.click={game.set_cover(:help)}
     >
       <Icon name={icons.info}/>
     </button>

@@ -2,6 +2,7 @@
 // not taken from the code that paints it.
 import json
 import test_tabs { BrowserTab, TestColor, becomes_true, css, open_blank_tab, wait }
+import ./rules/record { Entry }
 
 // In a window of this size, a unit of the canvas is one pixel.
 fn visit_game(tab: BrowserTab, address: Str) {
@@ -27,6 +28,21 @@ pub fn resume_with(guesses: List<List<u8>>, address: Str, show: Int = 1) -> Brow
 pub fn save_guesses(tab: BrowserTab, guesses: List<List<u8>>, show: Int = 1) {
   tab.store(:session, "progress", json.fill(`{"show": ?, "guesses": ?}`, show, guesses))
 }
+
+// The tab hears of these as if another had played them.
+pub fn save_entries(tab: BrowserTab, entries: [Entry]) {
+  for entry in entries { tab.store_file("record/{entry.time}", json.encode(entry).bytes) }
+}
+
+// Opens the record, reads the parts that match, and closes it.
+pub fn read_record(tab: BrowserTab, selector: Str = ".overview strong") -> List<Text> {
+  tab.click(record_button)
+  texts = tab.texts(css("dialog {selector}"))
+  tab.click("Back to the game")
+  texts
+}
+
+pub const record_button = css(`header [aria-label="Your record"]`)
 
 pub fn color_at(tab: BrowserTab, x: Int, y: Int) -> TestColor {
   tab.color_at(css("canvas"), F64(x), F64(y))
@@ -66,6 +82,23 @@ pub fn painted_beads(tab: BrowserTab, is_bead: fn(TestColor) -> Bool) -> List<In
 pub fn play_board(tab: BrowserTab, outline: [(Int, Int)]) {
   watch_beads(tab)
   draw(tab, outline)
+  see_verdict(tab)
+}
+
+// Draws exactly these counts, with the keys.
+pub fn play_exactly(tab: BrowserTab, first: Int, counts: [Int]) {
+  watch_beads(tab)
+  for _ in first..8 { tab.press("left") }
+  for count in counts {
+    for _ in 0..count / 5 { tab.press("up") }
+    for _ in 0..count % 5 { tab.press("shift+up") }
+    tab.press("right")
+  }
+
+  see_verdict(tab)
+}
+
+pub fn see_verdict(tab: BrowserTab) {
   tab.click("Lift the curtain")
   wait(1s)
   tab.click("Skip ahead")

@@ -1,0 +1,135 @@
+import json
+import test_tabs { BrowserTab, becomes_true, css, wait }
+import ./player {
+  draw, open_game, play_board, play_exactly, read_record, record_button, resume_with, save_entries,
+  see_verdict, watch_beads,
+}
+import ./rules/record { bell, bells }
+
+with test_tabs
+
+const bell_line = [(2, 0), (7, 85), (12, 0)]
+const first_heap = [2, 8, 15, 22, 19, 16, 8, 8, 2]
+const invitation = "Your record Play a board to start your record. Back to the game"
+const notice = "Your changes couldn't be saved on this device."
+
+fn is_record_empty(tab: BrowserTab) -> Bool {
+  read_record(tab, selector: ".ledger") == [invitation]
+}
+
+test "the record pauses the game, is shut while the beads hop, and has the board from the lift" {
+  set_time_limit(5m)
+  tab = open_game("/?show=1")
+  tab.click("Drop the beads")
+  wait(5s)
+  tab.click("Your record")
+  fallen = tab.texts(css(".tally"))
+  wait(5s)
+  expect tab.texts(css("dialog")) == [invitation]
+  tab.press("escape")
+  expect tab.texts(css(".tally")) == fallen and fallen != ["0 of 100 beads"]
+
+  expect becomes_true(60s, () => tab.is_visible("Now draw the heap"))
+  draw(tab, bell_line)
+  tab.click("Your record")
+  for key in ["up", "backspace"] { tab.press(key) }
+  expect tab.texts(css("dialog")) == [invitation]
+  tab.click("Back to the game")
+  expect tab.name_of(css("canvas"))
+    .ends_with(": 0, 0, 0, 4, 8, 12, 16, 20, 16, 12, 8, 4, 0, 0, 0, 0, 0.")
+
+  tab.click("Lift the curtain")
+  expect tab.is_disabled("Your record")
+  tab.reload()
+  expect read_record(tab) == ["1 board", "28 hops"]
+}
+
+test "three tabs share one record, which a replay doesn't change, and which outlasts them" {
+  set_time_limit(10m)
+  tabs = [1, 2, 1].map(show => open_game("/?show={show}"))
+  play_board(tabs[0], bell_line)
+  play_board(tabs[1], bell_line)
+  play_exactly(tabs[2], 3, first_heap)
+  expect tabs[2].texts(css(".score")) == ["0 hops"]
+  for tab in tabs {
+    expect read_record(tab) == ["2 boards", "132 hops"]
+    tab.close()
+  }
+
+  expect read_record(open_game("/")) == ["2 boards", "132 hops"]
+}
+
+test "a replay still counts toward its show and the best total" {
+  set_time_limit(5m)
+  tab = resume_with(List.filled(4, bell().to_bytes()), "/")
+  save_entries(tab, bells(5))
+  play_exactly(tab, 8, [2, 11, 23, 36, 20, 7, 1])
+  tab.click("See your total")
+  expect tab.texts(css(".score")) == ["513 hops"]
+  expect tab.has_text(css(".summary"), "It's your best yet.")
+  tab.click(css(".actions button", text: "Your record"))
+  expect tab.texts(css(".overview strong")) == ["5 boards", "180 hops"]
+}
+
+test "guesses that a tab already had don't enter, even when they're looked at again" {
+  tab = resume_with(List.filled(5, bell().to_bytes()), "/")
+  tab.click("Board 1, 28 hops")
+  expect is_record_empty(tab)
+}
+
+test "a damaged entry is skipped, and the rest stay" {
+  set_time_limit(5m)
+  tab = open_game("/")
+  save_entries(tab, bells(3))
+  good = json.encode(bells(3)[1])
+  damaged = each(
+    "",
+    "[1]",
+    good.first_bytes(20),
+    good.replace(`"position":1`, `"position":5`),
+    good.replace("AAAA", "BBBB"),
+  )
+  tab.store_file("record/1", damaged.bytes)
+  tab.reload()
+  expect read_record(tab) == ["2 boards", "119 hops"]
+}
+
+test "an unreadable record counts as empty, and costs nothing else" {
+  set_time_limit(5m)
+  tab = resume_with(List.filled(4, bell().to_bytes()), "/")
+  tab.store(:local, "player", `{"is_muted": true, "best_total": 300}`)
+  tab.store_file("record/0", [0xff, 0xfe, 0])
+  tab.reload()
+  expect is_record_empty(tab) and tab.is_visible("Turn sound on")
+  play_board(tab, bell_line)
+  tab.click("See your total")
+  expect tab.texts(css(".score")) == ["899 hops"]
+    and tab.has_text(css(".summary"), "Your best is 300.")
+  expect read_record(tab) == ["1 board", "386 hops"]
+}
+
+test "a board that couldn't be saved gets the notice, and never replaces another tab's guess" {
+  set_time_limit(10m)
+  tab = open_game("/?show=1")
+  tab.set_storage_full(true)
+  play_board(tab, bell_line)
+  expect tab.screen().contains(notice) and is_record_empty(tab)
+  tab.set_storage_full(false)
+
+  // These two score 920 and 82.
+  other = open_game("/?show=1")
+  play_board(other, [(16, 100)])
+  tab.click("Next board")
+  wait(1s)
+  play_board(tab, bell_line)
+  for each_tab in [tab, other] { expect read_record(each_tab) == ["2 boards", "501 hops"] }
+}
+
+test "a board that couldn't be saved pushes none out" {
+  set_time_limit(5m)
+  tab = open_game("/?show=21")
+  save_entries(tab, bells(100))
+  tab.set_storage_full(true)
+  play_board(tab, bell_line)
+  expect read_record(tab) == ["100 boards", "243 hops"] and tab.stored_file("record/0") is not none
+}
