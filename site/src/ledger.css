@@ -1,3 +1,27 @@
 .ledger { display: grid; grid-template-columns: 100%; gap: 1rem; color: var(--mist) }
 h2, p { margin: 0 }
 .overview { font-size: 1rem }
+h2:focus { outline: none }
+
+.chart small { display: flex; justify-content: space-between }
+
+.chart ol {
+  display: flex;
+  height: 6.5rem;
+  margin: 0;
+  padding: 0;
+  border-top: 1px dashed var(--hairline);
+  border-bottom: 1px solid var(--hairline);
+  list-style: "";
+}
+
+.chart li { position: relative; flex: 1; margin: 0 }
+.chart i { position: absolute; inset: auto 12% 0; max-width: 2.5rem; min-height: 2px; margin: auto; background: var(--amber) }
+.chart li:hover i { background: var(--chalk) }
+
+.kinds :global(:is(tr, th, td)) { height: 2rem; padding-block: 0; background: none }
+
+.standings { margin: 0; padding: 0; list-style: none }
+.standings li { display: flex; gap: 1rem; justify-content: space-between; margin: 0; padding: 0.3rem 0 }
+.standings :is(strong, em) { white-space: nowrap }
+.standings .fault { color: var(--coral) }

@@ -1,18 +1,29 @@
 // The dialog that shows the player's record.
+import extra/data_table
 import widgets/dialog
 import ./game
 import ./memory
 import ./rules/findings { rating }
-import ./rules/report { Report, report_on }
+import ./rules/habits { Habit }
+import ./rules/report { Kind, Report, report_on }
 
 pub view Ledger() {
   live report = report_on(memory.record)
 
   <dialog.Dialog aria-label="Your record" on.close={game.set_cover(none)}>
     <div class="ledger">
-      <h2>"Your record"</h2>
+      // The focus starts here, so that a long record opens at its top.
+      <h2 tabindex="-1" autofocus>"Your record"</h2>
       if @report is some(report) {
         <Overview report={report}/>
+        <Chart scores={report.scores}/>
+        if report.trend is some(trend) {
+          <p class="trend">
+            "Your latest ten boards averaged {hops(trend.latest)}, against {trend.before.with_commas()} for the ten before."
+          </p>
+        }
+        <Kinds kinds={report.kinds}/>
+        <Habits habits={report.habits}/>
       } else if not memory.is_record_loading {
         <p>"Play a board to start your record."</p>
       }
@@ -29,6 +40,47 @@ view Overview(report: Report) {
     </p>
     <p class="rating">{rating(report.average)}</p>
   </div>
+}
+
+view Chart(scores: List<Int>) {
+  live highest = scores.max() else panic("no scores")
+
+  <div class="chart">
+    <small aria-hidden="true">{hops(@highest)}</small>
+    <ol aria-label="Your scores, oldest first">
+      for i, score in scores key i {
+        <li data-tip={hops(score)}>
+          <i style.height="{if score == 0 { 0 } else { 100 * score / @highest }}%"></i>
+          <span class="sr-only">{hops(score)}</span>
+        </li>
+      }
+    </ol>
+    <small aria-hidden="true">
+      <span>"Oldest"</span><span>"Lower is better"</span><span>"Latest"</span>
+    </small>
+  </div>
+}
+
+view Kinds(kinds: List<Kind>) {
+  live columns = [
+    data_table.column("title", "Kind of board", sortable: false),
+    data_table.column("boards", "Boards", sortable: false),
+    data_table.column("average", "Average", sortable: false),
+  ]
+  live table = data_table.table(kinds, kind => kind.title, @columns)
+
+  <data_table.Table table={@table} label="Kinds of board" cards={false} class="kinds"/>
+}
+
+view Habits(habits: List<Habit>) {
+  <ul class="standings" aria-label="Your habits over the record">
+    for habit in habits {
+      <li>
+        <span>"{habit.label} "<strong>"{habit.times} of {habit.chances}"</strong></span>" "
+        <em class.fault={habit.standing() == :habit}>{habit.standing().label}</em>
+      </li>
+    }
+  </ul>
 }
 
 fn hops(count: Int) -> Text { count.with_noun("hop", "hops") }

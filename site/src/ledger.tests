@@ -4,7 +4,8 @@ import ./player {
   draw, open_game, play_board, play_exactly, read_record, record_button, resume_with, save_entries,
   see_verdict, watch_beads,
 }
-import ./rules/record { bell, bells }
+import ./rules/record { bell, bells, entry_for }
+import ./rules/samples { pile_at }
 
 with test_tabs
 
@@ -132,4 +133,79 @@ test "a board that couldn't be saved pushes none out" {
   tab.set_storage_full(true)
   play_board(tab, bell_line)
   expect read_record(tab) == ["100 boards", "243 hops"] and tab.stored_file("record/0") is not none
+}
+
+test "two boards are shown with their average, their kinds and no word of a hump" {
+  tab = open_game("/")
+  save_entries(tab, bells(2))
+  tab.click("Your record")
+  expect tab.texts(css(".overview p"))
+    == ["2 boards, with an average of 55 hops", "A good likeness"]
+  expect tab.texts(css(".chart li")) == ["28 hops", "82 hops"]
+  expect tab.texts(css(".kinds tbody tr")) == ["The Chute 1 82", "The Slide 1 28"]
+  expect tab.texts(css(".standings li")) == [
+    "Outliers loomed too large 0 of 2 Too soon to tell",
+    "You leaned with the last ten 0 of 1 Too soon to tell",
+  ]
+  expect not tab.has_text(css("dialog"), "hump")
+
+  bars = tab.bounding_boxes(css(".chart i"))
+  expect bars[0].x < bars[1].x and (82.0 * bars[0].height / bars[1].height).round() == 28.0
+}
+
+test "the twentieth board brings the sentence on the latest ten, even while the record is open" {
+  set_time_limit(120s)
+  tab = open_game("/")
+  save_entries(tab, bells(19))
+  tab.click("Your record")
+  expect tab.count(css(".chart li")) == 19 and tab.count(css(".trend")) == 0
+  save_entries(tab, bells(20)[19..])
+  expect tab.texts(css(".trend"))
+    == ["Your latest ten boards averaged 259 hops, against 238 for the ten before."]
+  expect tab.texts(css(".kinds tbody tr")) == [
+    "The Funnel 4 406",
+    "The Staircase 2 390",
+    "The Roof 6 231",
+    "The Chute 4 169",
+    "The Slide 4 128",
+  ]
+}
+
+fn chart_ends(tab: BrowserTab) -> List<Text> {
+  read_record(tab, selector: ".chart li:is(:first-child, :last-child)")
+}
+
+test "a new board pushes out the oldest, which is new if it's played again" {
+  set_time_limit(10m)
+  tab = open_game("/?show=21")
+  save_entries(tab, bells(100))
+  play_board(tab, bell_line)
+  expect read_record(tab) == ["100 boards", "245 hops"]
+    and chart_ends(tab) == ["82 hops", "173 hops"]
+  expect read_record(tab, selector: ".standings strong") == ["42 of 98", "25 of 61", "40 of 40"]
+  expect tab.stored_file("record/0") is none and tab.stored_file("record/1") is not none
+  tab.close()
+
+  other = open_game("/?show=1")
+  play_exactly(other, 3, first_heap)
+  expect read_record(other) == ["100 boards", "244 hops"]
+    and chart_ends(other) == ["210 hops", "0 hops"]
+}
+
+test "a full record fits a phone's width, and opens at its top" {
+  set_time_limit(120s)
+  tab = open_game("/")
+  save_entries(tab, bells(100))
+  tab.resize(320, 560)
+  tab.click("Your record")
+  box = tab.bounding_box(css("dialog"))
+  expect box.x >= 0.0 and box.x + box.width <= 320.0 and tab.count(css(".chart li")) == 100
+  expect not tab.overflows_horizontally(css("html, dialog, .chart ol, .kinds, .standings"))
+  expect tab.bounding_box(css("dialog h2")).y > box.y
+}
+
+test "a record of one perfect score has a chart too" {
+  tab = open_game("/")
+  save_entries(tab, [entry_for(1, 0, pile_at(3, first_heap))])
+  expect read_record(tab, selector: ":is(.rating, .chart li)") == ["Perfect", "0 hops"]
 }

@@ -31,7 +31,9 @@ pub fn save_guesses(tab: BrowserTab, guesses: List<List<u8>>, show: Int = 1) {
 
 // The tab hears of these as if another had played them.
 pub fn save_entries(tab: BrowserTab, entries: [Entry]) {
-  for entry in entries { tab.store_file("record/{entry.time}", json.encode(entry).bytes) }
+  for entry in entries {
+    tab.store_file("record/{entry.time}", json.encode(entry).bytes)
+  }
 }
 
 // Opens the record, reads the parts that match, and closes it.
