@@ -1,4 +1,5 @@
 import site
+import widgets/dialog
 import widgets/toasts
 import widgets/tooltips
 import ./game
@@ -20,8 +21,10 @@ const config = site.Config { base: "./" }
 // No handler can lift the curtain except by the function that goes on to save the guess.
 claim never uses Play.lift_curtain except [game.lift_curtain]
 
-// Only lifting a curtain adds a board to the record.
+// Only lifting a curtain adds a board to the record, and it's only cleared once the player has
+// agreed.
 claim never uses memory.record_board except [game.lift_curtain]
+claim before memory.clear_record() { dialog.confirm returned true }
 
 view Page() {
   <main on.keydown={keys.press(event)}>
@@ -31,6 +34,7 @@ view Page() {
     <footer><Lineup/></footer>
     if game.cover == :help { <Help/> }
     if game.cover == :record { <Ledger/> }
+    <dialog.ConfirmDialog/>
     <toasts.ToastList/>
     <tooltips.Tooltips/>
   </main>

@@ -13,7 +13,7 @@ pub view Ledger() {
   <dialog.Dialog aria-label="Your record" on.close={game.set_cover(none)}>
     <div class="ledger">
       // The focus starts here, so that a long record opens at its top.
-      <h2 tabindex="-1" autofocus>"Your record"</h2>
+      <h2 id="record-title" tabindex="-1" autofocus>"Your record"</h2>
       if @report is some(report) {
         <Overview report={report}/>
         <Chart scores={report.scores}/>
@@ -27,9 +27,29 @@ pub view Ledger() {
       } else if not memory.is_record_loading {
         <p>"Play a board to start your record."</p>
       }
-      <button class="primary" on.click={game.set_cover(none)}>"Back to the game"</button>
+      <footer>
+        <button class="primary" on.click={game.set_cover(none)}>"Back to the game"</button>
+        if @report is not none {
+          <button on.click={ask_to_clear()}>"Clear the record"</button>
+        }
+      </footer>
     </div>
   </dialog.Dialog>
+}
+
+action ask_to_clear() {
+  skip if running
+
+  is_sure = await dialog.confirm(
+    "Clear the record?",
+    detail: "This can't be undone. Your settings, your best total and the shows that you're playing will stay.",
+    accept: "Clear it",
+    decline: "Keep it",
+    is_destructive: true,
+  )
+  if not is_sure { return }
+  memory.clear_record()
+  Window.focus("record-title")
 }
 
 view Overview(report: Report) {

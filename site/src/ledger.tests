@@ -2,7 +2,7 @@ import json
 import test_tabs { BrowserTab, becomes_true, css, wait }
 import ./player {
   draw, open_game, play_board, play_exactly, read_record, record_button, resume_with, save_entries,
-  see_verdict, watch_beads,
+  watch_beads,
 }
 import ./rules/record { bell, bells, entry_for }
 import ./rules/samples { pile_at }
@@ -208,4 +208,43 @@ test "a record of one perfect score has a chart too" {
   tab = open_game("/")
   save_entries(tab, [entry_for(1, 0, pile_at(3, first_heap))])
   expect read_record(tab, selector: ":is(.rating, .chart li)") == ["Perfect", "0 hops"]
+}
+
+test "clearing asks first, empties the record for every tab, and leaves all else" {
+  set_time_limit(5m)
+  tab = resume_with(List.filled(4, bell().to_bytes()), "/")
+  save_entries(tab, bells(4))
+  tab.store_file("record/damaged", "?".bytes)
+  tab.click("Turn sound off")
+  play_board(tab, bell_line)
+  tab.click("See your total")
+  other = open_game("/")
+
+  tab.click(record_button)
+  tab.click("Clear the record")
+  tab.click("Keep it")
+  expect tab.count(css(".chart li")) == 5 and read_record(other) == ["5 boards", "180 hops"]
+
+  tab.click("Clear the record")
+  tab.click("Clear it")
+  expect tab.texts(css("dialog")) == [invitation] and tab.is_focused(css("dialog h2"))
+  expect is_record_empty(other) and tab.stored_file("record/damaged") is none
+
+  tab.reload()
+  expect is_record_empty(tab) and tab.is_visible("Turn sound on")
+  expect tab.texts(css(".score")) == ["899 hops"] and tab.count(css(".habits li")) == 3
+  expect (tab.stored(:local, "player") else "").contains(`"best_total":899`)
+}
+
+test "a sketch outlasts the clearing of the record, and its board is then the first" {
+  set_time_limit(5m)
+  tab = open_game("/?show=1")
+  save_entries(tab, [entry_for(1, 0, pile_at(16, [100]))])
+  watch_beads(tab)
+  draw(tab, bell_line)
+  for button in ["Your record", "Clear the record", "Clear it"] { tab.click(button) }
+  for key in ["backspace", "escape"] { tab.press(key) }
+  tab.click("Lift the curtain")
+  tab.reload()
+  expect read_record(tab) == ["1 board", "28 hops"]
 }

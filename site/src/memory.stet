@@ -73,6 +73,10 @@ task finish_saving {
   }
 }
 
+pub fn clear_record() {
+  for key in @entries.all.keys() + @entries.unreadable { @entries.remove(key) }
+}
+
 fn Progress.guesses_at(self, number: Int) -> List<List<u8>> {
   if @show == number { @guesses } else { @others.get(number) else [] }
 }
