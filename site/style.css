@@ -24,7 +24,7 @@ body {
 
 /* The cabinet is as tall as the window allows, with the words beside it. */
 main {
-  --cabinet-width: clamp(17rem, min((100svh - 2rem) * 680 / 840, 100vw - 25rem), 56rem);
+  --cabinet-width: clamp(17rem, min((100svh - 2rem) * 680 / 880, 100vw - 25rem), 56rem);
   display: grid;
   grid-template:
     "stage header" auto
@@ -45,8 +45,8 @@ canvas {
   top: 1rem;
   width: 100%;
   height: auto;
-  aspect-ratio: 680 / 840;
-  border-radius: 3.8% / 3.1%;
+  aspect-ratio: 680 / 880;
+  border-radius: 3.8% / 2.95%;
   box-shadow: 0 1.5rem 4rem #000a;
   user-select: none;
 }

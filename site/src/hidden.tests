@@ -8,17 +8,17 @@ import ./rules/samples { landings_of }
 
 with test_tabs
 
-// Pixels are slow to read, so this shrinks the canvas to `zoom` times 34 by 42 of them, and reads
+// Pixels are slow to read, so this shrinks the canvas to `zoom` times 34 by 44 of them, and reads
 // them all.
 fn pixel_rows(tab: BrowserTab, zoom: Int) -> List<List<TestColor>> {
-  tab.resize(24 + 136 * zoom, 872, pixel_ratio: 0.25)
+  tab.resize(24 + 136 * zoom, 912, pixel_ratio: 0.25)
   wait(500ms)
   expect tab.attribute(css("canvas"), "width") == "{34 * zoom}"
   rows = List.filled_by(
-    42 * zoom,
+    44 * zoom,
     y => List.filled_by(34 * zoom, x => color_at(tab, 4 * x + 2, 4 * y + 2)),
   )
-  tab.resize(1280, 872, pixel_ratio: 0.25)
+  tab.resize(1280, 912, pixel_ratio: 0.25)
   rows
 }
 
@@ -42,7 +42,7 @@ fn sights_of(show: Int) -> List<Sight> {
   guesses = [Pile.from_landings(landings_of(show, 0)).to_bytes()]
   tab.store(:session, "progress", json.fill(`{"show": ?, "guesses": ?}`, show, guesses))
   tab.visit("/")
-  tab.resize(1280, 872, pixel_ratio: 0.25)
+  tab.resize(1280, 912, pixel_ratio: 0.25)
   tab.set_frame_rate(4)
   var sights: List<Sight> = [look(tab, :ready)]
 
@@ -78,7 +78,7 @@ test "nothing but the bead in the slot gives the heap away before the curtain li
     differing = List.filled_by(sight.rows.size, y => y).filter(y => sight.rows[y] != other.rows[y])
     if sight.moment == :lifted {
       // This shows that a heap would have been noticed, in the bins and in the counts below them.
-      expect sight.words != other.words and differing.has(38) and differing.has(40)
+      expect sight.words != other.words and differing.has(38) and differing.has(41)
       continue
     }
 

@@ -7,7 +7,7 @@ import ./rules/record { Entry }
 // In a window of this size, a unit of the canvas is one pixel.
 fn visit_game(tab: BrowserTab, address: Str) {
   tab.visit(address)
-  tab.resize(1280, 872)
+  tab.resize(1280, 912)
   tab.set_frame_rate(4)
 }
 

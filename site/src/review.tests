@@ -24,8 +24,8 @@ test "a flat sketch on the left is told what went wrong" {
 
   // Bin 1 has only drawn beads, and bin 11 only real ones.
   expect is_blue(color_at(tab, bin_x(1), 702))
-  expect has_count(tab, 1, 805) and not has_count(tab, 1, 825)
-  expect has_count(tab, 11, 825) and not has_count(tab, 11, 805)
+  expect has_count(tab, 1, 825) and not has_count(tab, 1, 845)
+  expect has_count(tab, 11, 845) and not has_count(tab, 11, 825)
 
   // One of these beads is on the floor of bin 11, and the other is on top of bin 6.
   expect is_amber(color_at(tab, bin_x(11) - 7, 782)) and is_amber(color_at(tab, bin_x(6) + 7, 614))
@@ -99,4 +99,41 @@ test "however tall they are, the sketch and the heap are shown whole and to the 
   share = 790 - 340 * drawn / tallest
   expect List.filled_by(11, up => color_at(tab, bin_x(7) + 16, share - up)).any(is_blue)
   expect tab.attribute(css("nav button:nth-child(2) svg"), "viewBox") == "0 0 17 {tallest}"
+}
+
+fn review_wide_sketch() -> BrowserTab {
+  tab = resume_with(List.filled(2, pile_at(4, [2, 6, 19, 35, 26, 9, 3]).to_bytes()), "/", show: 176)
+  tab.click(css("nav button:nth-child(2)"))
+  wait(2s)
+  tab
+}
+
+data Band { ink: Text, height: Int = 1 }
+
+// The bands of blue and amber print below the bins of a phone's canvas, from the top down.
+fn bands_of_print(tab: BrowserTab) -> List<Band> {
+  var bands = List<Band>()
+  for y in 428..470 {
+    line = List.filled_by(40, x => color_at(tab, 140 + x, y))
+    var ink = ""
+    if line.any(color => color.b > 120) { ink.add("blue") }
+    if line.any(color => color.r > 140) { ink.add("amber") }
+    if bands.last()?.ink == ink {
+      bands[bands.size - 1].height += 1
+    } else {
+      bands.push(Band { ink })
+    }
+  }
+
+  bands.filter(band => band.ink != "")
+}
+
+test "on a phone, each row of counts has a label in its color, which is no smaller and is clear of it" {
+  set_time_limit(120s)
+  tab = review_wide_sketch()
+  tab.resize(390, 800)
+  wait(1s)
+  bands = bands_of_print(tab)
+  expect bands.map(band => band.ink) == ["blue", "blue", "amber", "amber"]
+  expect bands[0].height >= max(8, bands[1].height) and bands[3].height >= max(8, bands[2].height)
 }

@@ -73,8 +73,8 @@ pub fn lettering(pen: Pen, text: Str, at: Point, size: Int, color: Str) {
   write(pen, text, at, "italic {size}px Georgia, 'Times New Roman', serif", color)
 }
 
-pub fn figure(pen: Pen, number: Int, at: Point, size: Int, color: Str) {
-  write(pen, "{number}", at, "600 {size}px system-ui, sans-serif", color)
+pub fn plain_text(pen: Pen, text: Str, at: Point, size: Int, color: Str) {
+  write(pen, text, at, "600 {size}px system-ui, sans-serif", color)
 }
 
 fn write(pen: Pen, text: Str, at: Point, font: Str, color: Str) {

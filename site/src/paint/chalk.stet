@@ -24,7 +24,7 @@ pub fn paint_drawing(pen: Pen, round: Round, cursor: Bin?, is_calm: Bool) {
   if round.is_on_first_stroke() { return }
   opacity = if round.is_mid_stroke() { 0.45 } else { 1.0 }
   brush.faded(pen, opacity, () => stacks.paint_beads(pen, guess.counts, :sky))
-  stacks.paint_counts(pen, guess.counts, 0, :sky)
+  stacks.paint_counts(pen, guess.counts, :drawn)
 }
 
 pub fn paint_line(pen: Pen, sketch: Sketch) {

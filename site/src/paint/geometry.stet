@@ -25,7 +25,7 @@ pub fn Area.grown(self, margin: F64) -> Area {
 pub const bin_width = 36.0
 pub const bead_radius = 8.0
 
-pub const cabinet = Area { left: 0.0, top: 0.0, width: 680.0, height: 840.0 }
+pub const cabinet = Area { left: 0.0, top: 0.0, width: 680.0, height: 880.0 }
 pub const pegs = opening(90.0, 286.0)
 pub const slot = opening(390.0, 46.0)
 pub const bins = opening(450.0, 340.0)

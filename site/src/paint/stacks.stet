@@ -12,10 +12,20 @@ pub fn paint_beads(pen: Pen, counts: [Int], glass: Glass) {
   }
 }
 
-pub fn paint_counts(pen: Pen, counts: [Int], row: Int, glass: Glass) {
+// How far below the bins each row and its label are. The frame has no room for a label beside a
+// row, so one is above its counts and the other below.
+pub table Row | label: Str        | label_drop: F64 | drop: F64 | glass: Glass {
+  drawn       | "beads drawn"     | 15.0            | 35.0      | :sky
+  fell        | "beads that fell" | 75.0            | 55.0      | :amber
+}
+
+pub fn paint_counts(pen: Pen, counts: [Int], row: Row) {
+  color = row.glass.body
+  label_at = Point { ..bins.middle(), y: bins.bottom() + row.label_drop }
+  brush.plain_text(pen, row.label, label_at, 21, color)
   for bin, count in counts {
-    at = Point { x: bin_x(bin), y: bins.bottom() + 15.0 + 20.0 * F64(row) }
-    brush.figure(pen, count, at, 17, if count == 0 { "#ffffff38" } else { glass.body })
+    at = Point { x: bin_x(bin), y: bins.bottom() + row.drop }
+    brush.plain_text(pen, "{count}", at, 17, if count == 0 { "#ffffff38" } else { color })
   }
 }
 

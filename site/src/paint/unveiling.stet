@@ -29,8 +29,8 @@ pub fn paint(pen: Pen, verdict: Verdict, seconds: F64) {
     paint_traveler(pen, outcome, journey, seconds - dance_start)
   }
 
-  stacks.paint_counts(pen, outcome.guess.counts, 0, :sky)
-  brush.faded(pen, compared, () => stacks.paint_counts(pen, outcome.heap.counts, 1, :amber))
+  stacks.paint_counts(pen, outcome.guess.counts, :drawn)
+  brush.faded(pen, compared, () => stacks.paint_counts(pen, outcome.heap.counts, :fell))
 }
 
 // The true heap, with what's left of the guess around it.
@@ -44,8 +44,8 @@ pub fn paint_ending(pen: Pen, verdict: Verdict) {
     brush.bead(pen, place(verdict.outcome, journey.goal()), bead_radius, :amber)
   }
 
-  stacks.paint_counts(pen, guess.counts, 0, :sky)
-  stacks.paint_counts(pen, heap.counts, 1, :amber)
+  stacks.paint_counts(pen, guess.counts, :drawn)
+  stacks.paint_counts(pen, heap.counts, :fell)
 }
 
 pub fn place(outcome: Outcome, spot: Spot) -> Point {
