@@ -1,4 +1,4 @@
-import test_tabs { BrowserTab, css, wait }
+import test_tabs { BrowserTab, TestColor, css, wait }
 import ./player { bin_x, color_at, is_amber, is_blue, is_coral, open_game, play_board, resume_with }
 import ./rules/samples { pile_at }
 
@@ -136,4 +136,34 @@ test "on a phone, each row of counts has a label in its color, which is no small
   bands = bands_of_print(tab)
   expect bands.map(band => band.ink) == ["blue", "blue", "amber", "amber"]
   expect bands[0].height >= max(8, bands[1].height) and bands[3].height >= max(8, bands[2].height)
+}
+
+fn is_dark(color: TestColor) -> Bool { color.r + color.g + color.b < 100 }
+
+// That heap is centered at bin 7.0, which is 304 across, and its width reaches 26 to each side.
+test "the whole bar of the real width stands out across a tall stack" {
+  set_time_limit(120s)
+  tab = review_wide_sketch()
+  for x in 281..327 {
+    expect is_amber(color_at(tab, x, 474))
+    expect is_dark(color_at(tab, x, 469)) and is_dark(color_at(tab, x, 478))
+  }
+
+  for x in [278, 329] {
+    expect is_amber(color_at(tab, x, 469)) and is_amber(color_at(tab, x, 478))
+  }
+}
+
+test "the real center stands out on a tall stack, even among the last ten" {
+  set_time_limit(120s)
+  tab = review_wide_sketch()
+  tab.click(css(".finding", showing: "last ten"))
+  wait(1s)
+  for (x, y) in [(299, 468), (308, 468), (304, 472), (304, 477)] {
+    expect is_amber(color_at(tab, x, y))
+  }
+
+  for (x, y) in [(299, 464), (308, 464), (297, 475), (310, 475)] {
+    expect is_dark(color_at(tab, x, y))
+  }
 }

@@ -8,10 +8,13 @@ import ../rules/outcome { Outcome }
 import ../rules/outskirts { fringes }
 import ../rules/pegboard { Fall }
 import ../rules/pile { Pile, Stretch, bead_count }
-import ./brush { Glass, Pen }
+import ./brush { Glass, Pen, night }
 import ./geometry { Area, Point, bead_radius, bin_width, bin_x, bins }
 import ./unveiling
 import ./works
+
+// A mark has a dark rim this wide, which sets it off from beads of its own color.
+const rim = 5.0
 
 pub fn paint(pen: Pen, topic: Topic, board: Board, outcome: Outcome) {
   match topic {
@@ -26,10 +29,10 @@ pub fn paint(pen: Pen, topic: Topic, board: Board, outcome: Outcome) {
       )
     }
     :recency => {
+      pick_out(pen, board.falls[bead_count - recent_count..], board, outcome)
       paint_centers(pen, outcome)
       center = outcome.heap.center() + drift(outcome.heap, outcome.recent)
       paint_center(pen, center, 2, "last ten", :coral)
-      pick_out(pen, board.falls[bead_count - recent_count..], board, outcome)
     }
   }
 }
@@ -72,7 +75,8 @@ fn paint_stretch(pen: Pen, stretch: Stretch, outcome: Outcome) {
 
 fn paint_centers(pen: Pen, outcome: Outcome) {
   x = x_of(outcome.heap.center())
-  brush.line(pen, Point { x, y: row_y(0) }, Point { x, y: row_y(3) }, "#ffc24766", 1.5)
+  brush.line(pen, Point { x, y: row_y(0) }, Point { x, y: row_y(3) }, night, 5.0)
+  brush.stroke(pen, "#ffc24766", 1.5)
   paint_center(pen, outcome.heap.center(), 0, "real center", :amber)
   paint_center(pen, outcome.guess.center(), 1, "your center", :sky)
 }
@@ -83,6 +87,8 @@ fn paint_center(pen: Pen, center: Int, row: Int, label: Str, glass: Glass) {
   pen.move_to(x - 8.0, y - 7.0)
   pen.line_to(x + 8.0, y - 7.0)
   pen.line_to(x, y + 7.0)
+  pen.close_path()
+  brush.stroke(pen, night, 2.0 * rim)
   pen.fill_style = glass.body
   pen.fill()
   paint_label(pen, Point { x, y }, 8.0, label, glass)
@@ -90,11 +96,16 @@ fn paint_center(pen: Pen, center: Int, row: Int, label: Str, glass: Glass) {
 
 fn paint_spread(pen: Pen, pile: Pile, row: Int, glass: Glass) {
   (x, y, reach) = (x_of(pile.center()), row_y(row), bin_width * F64(pile.spread()) / 100.0)
-  brush.line(pen, Point { x: x - reach, y }, Point { x: x + reach, y }, glass.body, 2.0)
+  pen.begin_path()
+  pen.move_to(x - reach, y)
+  pen.line_to(x + reach, y)
   for end in [x - reach, x + reach] {
-    brush.line(pen, Point { x: end, y: y - 6.0 }, Point { x: end, y: y + 6.0 }, glass.body, 2.0)
+    pen.move_to(end, y - 6.0)
+    pen.line_to(end, y + 6.0)
   }
 
+  brush.stroke(pen, night, 3.0 + 2.0 * rim)
+  brush.stroke(pen, glass.body, 3.0)
   paint_label(
     pen,
     Point { x, y },
