@@ -25,3 +25,6 @@ h2:focus { outline: none }
 .standings li { display: flex; gap: 1rem; justify-content: space-between; margin: 0; padding: 0.3rem 0 }
 .standings :is(strong, em) { white-space: nowrap }
 .standings .fault { color: var(--coral) }
+
+footer { display: flex; flex-wrap: wrap; gap: 0.5rem }
+footer .primary { flex: 1 }
