@@ -12,6 +12,7 @@ pub type Show {
 }
   claim @outcomes.size <= @boards.size and @boards.size == boards_in_show
   claim every i in 0..@outcomes.size { @outcomes[i].is_marked_against(@boards[i]) }
+  claim identical(@boards, boards_for_show(@number))
   claim every method { @number == old @number and identical(@boards, old @boards) }
 
 pub fn Show.new(number: Int) -> Show { Show { number, boards: boards_for_show(number) } }
