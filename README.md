@@ -10,7 +10,7 @@ A show is five boards. At the end you see your habits, and can copy a link that 
 
     stet run --watch    # serves it at http://127.0.0.1:8080
     stet test           # runs the tests, which need Node 22.15 or later and Chromium
-    stet test --scripts # also listens to the built site, which needs Python 3.10 or later
+    stet test --scripts # also plays the built site, which needs Python 3.10 or later
     stet prove          # proves the claims
     stet release        # writes the site to site/dist
 
@@ -44,6 +44,8 @@ The browser keeps one record, which all tabs share.
 - **It holds the latest 100 boards.** A new one pushes out the oldest, which is new again if it's replayed.
 - Two tabs never lose each other's boards, and nor does a page that Back restores.
 - A damaged entry is skipped, and a record that can't be read counts as empty.
+- A board whose save fails gets the usual notice, and is left out of the record, since saving it later could replace another tab's guess. The browser then asks before that tab is closed or reloaded, until it has saved another board.
+- Boards that were played before there was a record aren't in it.
 - It opens from beside the help button and from the end of a show, but not between the lift and the verdict.
 - It shows the number of boards, their average and its rating, a chart of the scores, and each kind of board, with the highest average first and ties in alphabetical order. From 20 boards on, it compares the latest ten with the ten before. Every average is rounded up to a whole hop.
 - It counts the three habits as a show does. With under 15 chances it's "Too soon to tell". Otherwise it's "A habit" if it happened on at least two fifths of them, and "Not a habit" if it didn't. One with no chances isn't mentioned.
@@ -55,9 +57,9 @@ The proofs stop at the values that the page is given. No proof says what a view 
 
 - **The heap stays hidden until the curtain lifts,** and so do the ramps. All that shows of them is the bead in the slot, and its note. It's proved that a board has no verdict or score until its curtain is lifted on a sketch, and the compiler stops the views and the painters from reading a board except through its verdict. That the page doesn't leak the heap some other way, such as by adding up the flashes, is only tested.
 - **A sketch becomes exactly as many beads as fell.** Every sketch that isn't blank makes a pile of 100, and each bin is less than one bead from its share of the line's height. The heap that it's marked against has the 100 beads that fell, each in the bin where it landed.
-- **The pile that's marked, saved and totaled is the one that the sketch made.** Lifting the curtain adds that pile to the show, as its guess at the board in the cabinet, and the two always hold the same marking. Nothing changes a show's guess after that, and its total is the sum of its scores. What's made for saving holds those guesses, reads back as them, and leaves every other show's as they were. That it reaches the browser's storage, and that a show's number gives the same boards again, is only tested.
+- **The pile that's marked, saved and totaled is the one that the sketch made.** Lifting the curtain adds that pile to the show, as its guess at the board in the cabinet, and the two always hold the same marking. Nothing changes a show's guess after that, and its total is the sum of its scores. What's made for saving holds those guesses, reads back as them, and leaves every other show's as they were. A show's number always gives the same boards. That the guesses reach the browser's storage is only tested.
 - **The score is the fewest one-bin moves.** The hops that are counted turn the guess into the heap without ever taking from an empty bin, and no shorter list of hops does.
-- **A missed second hump is mentioned only if the heap has one.** That's proved of a board's verdict, of its three headlines, and of a show's habits. A heap has two humps if two pairs of neighboring bins hold at least ten beads each, and a pair between them, the valley, holds at most half as many as either. This goes by the beads that fell, and not by the ramps.
+- **A missed second hump is mentioned only if the heap has one.** That's proved of a board's verdict, of its three headlines, and of the habits of a show and of the record. A heap has two humps if two pairs of neighboring bins hold at least ten beads each, and a pair between them, the valley, holds at most half as many as either. This goes by the beads that fell, and not by the ramps.
 - **Left and right are judged alike.** Mirroring both the heap and the sketch gives the same kind of verdict on the shape, with "too far left" and "too far right" swapped. Its side, counts and bins needn't be mirrored, since they're the leftmost reading's. Putting that verdict into words is only tested.
 - **Every reading is found, and they decide in the order above.** What's proved of a single reading's verdict is below. Its other thresholds, and that the leftmost reading gives the evidence, are only tested.
 - **No sketch gets a tick for its shape if its center is 0.6 bins or more off, or either pile is over a quarter wider than the other.** A pile's width is how far its average bead is from its center, rounded down to a hundredth of a bin.
@@ -68,6 +70,9 @@ The proofs stop at the values that the page is given. No proof says what a view 
 - **The last ten** may have loomed too large if their center is 0.4 bins or more to one side of the heap's, and the sketch's is 0.25 or more to the same side. Both this verdict and that on outliers are proved to follow their rules exactly, and each gets its "loomed too large" headline just when it should. One sketch can't show why it was drawn that way, so the two are only signs.
 - A sketch that's judged too far to one side is 0.6 bins or more that way, and one that's judged too wide or too narrow is wider or narrower.
 - A perfect guess is blamed for nothing.
+- **The record has at most 100 boards, and none twice,** whatever was saved. Entering a board that it has changes nothing. Entering a new one puts it last, with the guess that was marked, and leaves the others as they were, except that a full record loses its oldest. That saving it and reading it back gives the same record, in any tab, is only tested.
+- **Only lifting a curtain adds to the record.** A board can be entered only once it has a verdict, no other handler can save one, and reading the record makes up no entry. Its "clear" runs only after the player has said yes to a question.
+- **The record agrees with the verdicts.** It saves guesses, and marks them again when it's opened. That gives each board the heap, the score and the three slips that its verdict had. The record has those scores in the order of its boards, and their average, rounded up. Grouping them by kind, picking the latest ten, counting the slips and calling one a habit are only tested.
 
 ## What's only tested
 
@@ -80,6 +85,9 @@ The proofs stop at the values that the page is given. No proof says what a view 
 - That a reload would bring back the show that's being played. Every page test checks this after each event.
 - That a page which Back restores catches up with later guesses, and so doesn't save over them. The tests imitate that, since their Back always reloads.
 - That each bead rings its own bin's note, in the order that they fell, and that nothing is played while the sound is off. site/src/sound.tests listens at the `Speaker` port, which package.stet makes the only way to Web Audio. site/test/listen.py names the notes in a recording of the built site.
+- That tabs share the record and lose none of it, and what happens when it's damaged, cleared or can't be saved. site/test/tabs.py lifts curtains at the same moment in real tabs, and plays on from a page that Back has really restored.
+- That the record is shut while the beads hop, and shows nothing of a board before its lift.
+- The labels of the counts, and the dark rims that set the marks off from the beads.
 - Pausing, storage, links and the fit on a phone.
 
 Nothing tests that the sound comes back after a phone suspends it. It's checked at run time that the board which is brought on has been played, or is the next.
@@ -94,10 +102,10 @@ Nothing tests that the sound comes back after a phone suspends it. It's checked 
 - Unfinished work doesn't last, since a show takes only minutes. A reload loses a sketch whose curtain hasn't lifted, Wipe can't be undone, and closing the tab loses its shows. "Five new boards" replaces the tab's own show, even from the end of a friend's.
 - A replayed or linked show counts toward the best total, which only its player sees.
 - A friend's total is shown only with the show that their link names.
-- Nothing stops someone from replaying a show, working out its heaps from its number, or editing the total in a link.
+- Nothing stops someone from replaying a show, working out its heaps from its number, or editing the total in a link. An entry that's edited into a whole guess at another board is believed too.
 
 ## The code
 
-site/src/rules has the rules, with no vars or views, and site/src/paint draws the canvas. rules/mirror.stet is all proof, so nothing imports it. game.stet has the state, memory.stet has what's saved, and the files beside them have the views, the keys and the sound. Every move goes through rules/play.stet, which holds a show and its round together. What would give a heap away is `internal` to the rules, or is limited in package.stet.
+site/src/rules has the rules, with no vars or views, and site/src/paint draws the canvas. rules/mirror.stet is all proof, so nothing imports it. rules/record.stet says what the record keeps, rules/report.stet works out its figures, and ledger.stet shows them. game.stet has the state, memory.stet has what's saved, and the files beside them have the views, the keys and the sound. Every move goes through rules/play.stet, which holds a show and its round together. What would give a heap away is `internal` to the rules, or is limited in package.stet.
 
-It uses Stet's look, icons, dialog, toasts, tooltips and shortcuts. The findings and the boards aren't `tabs`, since all three findings are read together, and a board can only be picked between rounds. The habits aren't a `data_table`, since they're three sentences with nothing to sort or filter.
+It uses Stet's look, icons, dialog, toasts, tooltips and shortcuts, and `data_table` for the record's kinds of board. The findings and the boards aren't `tabs`, since all three findings are read together, and a board can only be picked between rounds. The habits aren't a `data_table`, since they're three sentences with nothing to sort or filter. Stet has no part for a chart, so that's a list of bars.
