@@ -16,6 +16,10 @@ A show is five boards. At the end you see your habits, and can copy a link that 
 
 It's written in Stet, whose pages are experimental. It has only been tried in Chromium.
 
+## An open question
+
+**What should the tip say on a Roof whose heap has no second hump?** About one Roof in 36 lands that way, such as board 2 of show 61. The tip that was asked for begins "This heap's second hump is easy to miss", but SPEC.md lets feedback mention a missed second hump only if the pile has one. SPEC.md's rule is kept, so such a board gets only the tip's second sentence.
+
 ## How the shape is judged
 
 A *reading* of a pile picks one of its deepest valleys, and one of the fullest pairs of bins on each side of it. Where there are ties, every reading counts. A reading of the heap says the first of these that fits, if any does:
@@ -34,6 +38,23 @@ Then the first of these that applies decides:
 Over a heap with one hump, the sketch dug too deep a valley if, in any of its own readings, at least six more beads fell in the valley than it has there. The side, the counts and the tinted bins come from the leftmost reading that gives the verdict.
 
 The sketch's humps aren't matched to the heap's. So a hump that's drawn so far off that every reading misses it is called missed, even if it has all of its beads.
+
+## Tips
+
+A board that scores more than 90 hops gets one tip, after its three findings. It begins "Tip:", and goes by the kind of board.
+
+| Board | Tip |
+|-|-|
+| The Slide | Find the spot where most beads pass, and let the heap fall away evenly from there. |
+| The Staircase | One side is steep and the other trails off. Notice which way the stragglers go. |
+| The Funnel | When the same few notes keep ringing, draw the heap taller and narrower than feels right. |
+| The Roof, if its heap has two humps | This heap's second hump is easy to miss. Notice how often the beads switch sides. |
+| The Roof, if it hasn't | Notice how often the beads switch sides. |
+| The Chute | Place the main stream first, and give the far-off beads only a sliver. |
+
+- It appears with the findings, once the hops have ended or been skipped, and whenever the board is brought back. The end of a show and the record have no tips.
+- It's plain text, which can't be picked and marks nothing on the heap.
+- It changes no score, finding or habit, and nothing that's saved.
 
 ## Your record
 
@@ -96,6 +117,7 @@ Nothing tests that the sound comes back after a phone suspends it. It's checked 
 
 - The beads wait while the tab is hidden, or the help or the record is open.
 - Each row of counts under the bins has a label, which covers no count. The marks for the real center and width stand out against any stack of beads.
+- At the end of a show, the buttons fill each of their rows.
 - Turning the sound off lets a bead's note, or the curtain's flourish, finish if it has begun.
 - A guess is final once the curtain starts to rise. A reload keeps the tab's guesses, and starts an unfinished board over. The pace, the sound switch and the best total are kept in the browser. If a save fails, a notice says so and the game goes on.
 - A tab keeps the guesses at every show that it has played. A link opens the show that it names, and the address without one opens the show that the tab was dealt.
