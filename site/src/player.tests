@@ -91,6 +91,7 @@ pub fn play_board(tab: BrowserTab, outline: [(Int, Int)]) {
 pub fn play_exactly(tab: BrowserTab, first: Int, counts: [Int]) {
   watch_beads(tab)
   for _ in first..8 { tab.press("left") }
+  for _ in 8..first { tab.press("right") }
   for count in counts {
     for _ in 0..count / 5 { tab.press("up") }
     for _ in 0..count % 5 { tab.press("shift+up") }

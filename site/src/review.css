@@ -17,3 +17,7 @@
 .finding[aria-pressed="true"] { border-color: currentColor; background: #ffffff14 }
 .finding.fault { color: var(--coral) }
 .finding span { grid-column: 2; color: var(--mist); font-size: 0.875rem; line-height: 1.35 }
+
+/* It has no box, so that it isn't taken for a fourth finding to pick. */
+.tip { color: var(--chalk); font-size: 0.9375rem; line-height: 1.35 }
+.tip strong { color: var(--amber) }

@@ -1,9 +1,10 @@
-// The score for a board, and what went right and wrong.
+// The score for a board, what went right and wrong, and what to try next time.
 import icons { Icon }
 import ./game
 import ./rules/findings { findings_for, rating }
 import ./rules/outcome { Outcome }
 import ./rules/rigging { Rigging }
+import ./rules/tips { tip_for }
 
 pub view Review(outcome: Outcome, rigging: Rigging) {
   <div class="verdict">
@@ -32,6 +33,7 @@ pub view Review(outcome: Outcome, rigging: Rigging) {
     }
     <p class="hint">"Pick one to see it marked on the heap."</p>
   </div>
+  if tip_for(outcome, rigging) is some(tip) { <p class="tip"><strong>"Tip:"</strong>" {tip}"</p> }
   <div class="actions">
     <button class="primary" autofocus on.click={game.go_on()}>
       if game.show.is_complete() { "See your total" } else { "Next board" }
