@@ -14,3 +14,7 @@
 .pips { display: flex; gap: 3px; margin-left: auto }
 .pips i { width: 0.7rem; height: 0.7rem; border: 1px solid var(--mist); border-radius: 50% }
 .pips .slipped { border-color: var(--coral); background: var(--coral) }
+
+/* The main button has a row to itself, and the others stretch to fill theirs. */
+.actions button { flex: auto }
+.actions .primary { flex-basis: 100% }

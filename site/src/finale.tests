@@ -107,3 +107,20 @@ test "five new boards drop the link's query, and keep the page's path" {
   tab.click("Five new boards")
   expect tab.address() == "/heap"
 }
+
+test "each row of buttons reaches both edges of the list of habits" {
+  set_time_limit(120s)
+  tab = resume_with(List.filled(5, bell().to_bytes()), "/")
+  for (width, height) in [(1280, 912), (1280, 660), (800, 600), (390, 800), (340, 620)] {
+    tab.resize(width, height)
+    (habits, buttons) =
+      (tab.bounding_box(css(".habits")), tab.bounding_boxes(css(".actions button")))
+    expect buttons.size == 3
+    for button in buttons {
+      row = buttons.filter(other => other.y == button.y)
+      (first, last) = (row[0], row[row.size - 1])
+      expect (first.x - habits.x).abs() < 0.5
+      expect (last.x + last.width - habits.x - habits.width).abs() < 0.5
+    }
+  }
+}
