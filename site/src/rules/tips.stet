@@ -14,6 +14,7 @@ pub fn tip_for(outcome: Outcome, rigging: Rigging) -> Text? {
   }
 
   if outcome.score() <= worst_score_without_tip { return none }
+  proof only_one_names_a_hump()
   Text(advice(rigging, not readings_of(outcome.heap).is_empty()))
 }
 
@@ -25,4 +26,13 @@ table advice(rigging: Rigging, has_second_hump: Bool) -> Str {
   :roof      | true  => "This heap's second hump is easy to miss. Notice how often the beads switch sides."
   :roof      | false => "Notice how often the beads switch sides."
   :chute     | _     => "Place the main stream first, and give the far-off beads only a sliver."
+}
+
+// The prover can't search sentences this long for a word, except by trying every row of the table.
+proof fn only_one_names_a_hump() {
+  claim every rigging: Rigging {
+    every has_second_hump: Bool {
+      advice(rigging, has_second_hump).contains("hump") == (rigging == :roof and has_second_hump)
+    }
+  }
 }
