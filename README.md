@@ -80,7 +80,7 @@ The proofs stop at the values that the page is given. No proof says what a view 
 - **A sketch becomes exactly as many beads as fell.** Every sketch that isn't blank makes a pile of 100, and each bin is less than one bead from its share of the line's height. The heap that it's marked against has the 100 beads that fell, each in the bin where it landed.
 - **The pile that's marked, saved and totaled is the one that the sketch made.** Lifting the curtain adds that pile to the show, as its guess at the board in the cabinet, and the two always hold the same marking. Nothing changes a show's guess after that, and its total is the sum of its scores. What's made for saving holds those guesses, reads back as them, and leaves every other show's as they were. A show's number always gives the same boards. That the guesses reach the browser's storage is only tested.
 - **The score is the fewest one-bin moves.** The hops that are counted turn the guess into the heap without ever taking from an empty bin, and no shorter list of hops does.
-- **A missed second hump is mentioned only if the heap has one.** That's proved of a board's verdict, of its three headlines, and of the habits of a show and of the record. A heap has two humps if two pairs of neighboring bins hold at least ten beads each, and a pair between them, the valley, holds at most half as many as either. This goes by the beads that fell, and not by the ramps.
+- **A missed second hump is mentioned only if the heap has one.** That's proved of a board's verdict, of its three headlines, of its tip, and of the habits of a show and of the record. A heap has two humps if two pairs of neighboring bins hold at least ten beads each, and a pair between them, the valley, holds at most half as many as either. This goes by the beads that fell, and not by the ramps.
 - **Left and right are judged alike.** Mirroring both the heap and the sketch gives the same kind of verdict on the shape, with "too far left" and "too far right" swapped. Its side, counts and bins needn't be mirrored, since they're the leftmost reading's. Putting that verdict into words is only tested.
 - **Every reading is found, and they decide in the order above.** What's proved of a single reading's verdict is below. Its other thresholds, and that the leftmost reading gives the evidence, are only tested.
 - **No sketch gets a tick for its shape if its center is 0.6 bins or more off, or either pile is over a quarter wider than the other.** A pile's width is how far its average bead is from its center, rounded down to a hundredth of a bin.
@@ -91,6 +91,7 @@ The proofs stop at the values that the page is given. No proof says what a view 
 - **The last ten** may have loomed too large if their center is 0.4 bins or more to one side of the heap's, and the sketch's is 0.25 or more to the same side. Both this verdict and that on outliers are proved to follow their rules exactly, and each gets its "loomed too large" headline just when it should. One sketch can't show why it was drawn that way, so the two are only signs.
 - A sketch that's judged too far to one side is 0.6 bins or more that way, and one that's judged too wide or too narrow is wider or narrower.
 - A perfect guess is blamed for nothing.
+- **A board has one tip if it scores more than 90 hops, and otherwise none.** The tip speaks of a hump just when the board is a Roof whose heap has two. The rest of its words, and when the page shows it, are only tested.
 - **The record has at most 100 boards, and none twice,** whatever was saved. Entering a board that it has changes nothing. Entering a new one puts it last, with the guess that was marked, and leaves the others as they were, except that a full record loses its oldest. That saving it and reading it back gives the same record, in any tab, is only tested.
 - **Only lifting a curtain adds to the record.** A board can be entered only once it has a verdict, no other handler can save one, and reading the record makes up no entry. Its "clear" runs only after the player has said yes to a question.
 - **The record agrees with the verdicts.** It saves guesses, and marks them again when it's opened. That gives each board the heap, the score and the three slips that its verdict had. The record has those scores in the order of its boards, and their average, rounded up. Grouping them by kind, picking the latest ten, counting the slips and calling one a habit are only tested.
@@ -109,6 +110,7 @@ The proofs stop at the values that the page is given. No proof says what a view 
 - That tabs share the record and lose none of it, and what happens when it's damaged, cleared or can't be saved. site/test/tabs.py lifts curtains at the same moment in real tabs, and plays on from a page that Back has really restored.
 - That the record is shut while the beads hop, and shows nothing of a board before its lift.
 - The labels of the counts, and the dark rims that set the marks off from the beads.
+- That a tip leaves "Next board" in view in a short window, and that the buttons at the end of a show fill their rows.
 - Pausing, storage, links and the fit on a phone.
 
 Nothing tests that the sound comes back after a phone suspends it. It's checked at run time that the board which is brought on has been played, or is the next.
