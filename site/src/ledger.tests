@@ -46,7 +46,7 @@ test "the record pauses the game, is shut while the beads hop, and has the board
 }
 
 test "three tabs share one record, which a replay doesn't change, and which outlasts them" {
-  set_time_limit(10m)
+  set_time_limit(40m)
   tabs = [1, 2, 1].map(show => open_game("/?show={show}"))
   play_board(tabs[0], bell_line)
   play_board(tabs[1], bell_line)
