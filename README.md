@@ -74,27 +74,42 @@ The browser keeps one record, which all tabs share.
 
 ## The rules, and what's proved
 
-The proofs stop at the values that the page is given. No proof says what a view or the canvas does with them.
+Each rule here is proved, except where it says otherwise. They all share two gaps:
 
-- **The heap stays hidden until the curtain lifts,** and so do the ramps. All that shows of them is the bead in the slot, and its note. It's proved that a board has no verdict or score until its curtain is lifted on a sketch, and the compiler stops the views and the painters from reading a board except through its verdict. That the page doesn't leak the heap some other way, such as by adding up the flashes, is only tested.
-- **A sketch becomes exactly as many beads as fell.** Every sketch that isn't blank makes a pile of 100, and each bin is less than one bead from its share of the line's height. The heap that it's marked against has the 100 beads that fell, each in the bin where it landed.
-- **The pile that's marked, saved and totaled is the one that the sketch made.** Lifting the curtain adds that pile to the show, as its guess at the board in the cabinet, and the two always hold the same marking. Nothing changes a show's guess after that, and its total is the sum of its scores. What's made for saving holds those guesses, reads back as them, and leaves every other show's as they were. A show's number always gives the same boards. That the guesses reach the browser's storage is only tested.
-- **The score is the fewest one-bin moves.** The hops that are counted turn the guess into the heap without ever taking from an empty bin, and no shorter list of hops does.
-- **A missed second hump is mentioned only if the heap has one.** That's proved of a board's verdict, of its three headlines, of its tip, and of the habits of a show and of the record. A heap has two humps if two pairs of neighboring bins hold at least ten beads each, and a pair between them, the valley, holds at most half as many as either. This goes by the beads that fell, and not by the ramps.
-- **Left and right are judged alike.** Mirroring both the heap and the sketch gives the same kind of verdict on the shape, with "too far left" and "too far right" swapped. Its side, counts and bins needn't be mirrored, since they're the leftmost reading's. Putting that verdict into words is only tested.
-- **Every reading is found, and they decide in the order above.** What's proved of a single reading's verdict is below. Its other thresholds, and that the leftmost reading gives the evidence, are only tested.
+- The proofs stop at the values that the page is given. What it then shows, paints or writes to the browser's storage is only tested.
+- They cover which verdict a sketch gets. Putting that into words, and listing all three findings, are only tested, except where a rule names a headline.
+
+### Playing and scoring
+
+- **The heap and the ramps stay hidden until the curtain lifts.** All that shows of them is the bead in the slot, and its note. It's proved that a board has no verdict or score before then, and the compiler lets the page see the rest of a board only through its verdict. That the page doesn't leak the heap some other way, such as by adding up the flashes, is only tested.
+- **A sketch becomes exactly as many beads as fell.** Every sketch that isn't blank makes a pile of 100, and each bin is less than one bead from its share of the line's height. The heap has the 100 beads that fell, each in the bin where it landed.
+- **The pile that's marked, saved and totaled is the one that the sketch made.** It becomes the show's guess at that board when the curtain lifts, and nothing changes it afterward. Saving one show's guesses leaves every other show's alone.
+- **The score is the fewest one-bin moves.** The hops that are counted turn the guess into the heap without ever taking from an empty bin, and no shorter list of hops does. A show's total is the sum of its scores.
+- **A show's number always gives the same boards.**
+
+### Feedback
+
+From here on, "the sketch" means its 100 beads, and not the line that was drawn.
+
+- **A missed second hump is mentioned only if the heap has one.** That goes for a board's headlines and its tip, and for the habits of a show and of the record. A heap has two humps if two pairs of neighboring bins hold at least ten beads each, and a pair between them, the valley, holds at most half as many as either. This goes by the beads that fell, and not by the ramps.
+- **A hump that's left out gets the headline "You missed a second hump".** It's left out if the sketch has under a third of the beads on one side of each of the heap's valleys.
+- **A missed hump is on the side and in the bins that the verdict names,** and the sketch has under a third of the beads that fell there. The sentence under the headline gives the side and the counts of a real hump. That it's the missed one is only tested.
+- **Bins that are called a valley lie between two humps:** the sketch's if it dug too deep, and otherwise the heap's.
+- **A sketch blurs two humps only if it has no dip within the heap.** A dip is a bin that's at least two beads below some bin on each side, and it's within the heap if at least ten beads fell on each side of it. A sketch catches both humps only if it has such a dip, and at least a third of the beads on each side of the valley.
 - **No sketch gets a tick for its shape if its center is 0.6 bins or more off, or either pile is over a quarter wider than the other.** A pile's width is how far its average bead is from its center, rounded down to a hundredth of a bin.
-- **The side and the bins that are named hold that hump,** and the sketch has under a third of the beads that fell in them. The sentence gives that side and both counts. Bins that are called a valley do lie between two humps: the sketch's if it dug too deep, and otherwise the heap's.
-- **A hump that's left out is called missed,** if the sketch has under a third of the beads on one side of each of the heap's valleys.
-- **A sketch is said to blur two humps only if it has no dip within the heap.** A dip is a bin that's at least two beads below some bin on each side, and it's within the heap if at least ten beads fell on each side of it. A sketch that "caught both humps" has such a dip, and at least a third of the beads on each side of the valley.
-- **Outliers** are the outermost beads, up to eight on each side, in bins that hold at most four. If an empty bin cuts any off from the heap, only those count. They loomed too large if the sketch has five more beads there, and half as many again. "There" runs from the wall to the last such bin, or to the empty one. They slipped your mind if at least three fell, and the sketch has under a third as many.
-- **The last ten** may have loomed too large if their center is 0.4 bins or more to one side of the heap's, and the sketch's is 0.25 or more to the same side. Both this verdict and that on outliers are proved to follow their rules exactly, and each gets its "loomed too large" headline just when it should. One sketch can't show why it was drawn that way, so the two are only signs.
-- A sketch that's judged too far to one side is 0.6 bins or more that way, and one that's judged too wide or too narrow is wider or narrower.
-- A perfect guess is blamed for nothing.
-- **A board has one tip if it scores more than 90 hops, and otherwise none.** The tip speaks of a hump just when the board is a Roof whose heap has two. The rest of its words, and when the page shows it, are only tested.
-- **The record has at most 100 boards, and none twice,** whatever was saved. Entering a board that it has changes nothing. Entering a new one puts it last, with the guess that was marked, and leaves the others as they were, except that a full record loses its oldest. That saving it and reading it back gives the same record, in any tab, is only tested.
-- **Only lifting a curtain adds to the record.** A board can be entered only once it has a verdict, no other handler can save one, and reading the record makes up no entry. Its "clear" runs only after the player has said yes to a question.
-- **The record agrees with the verdicts.** It saves guesses, and marks them again when it's opened. That gives each board the heap, the score and the three slips that its verdict had. The record has those scores in the order of its boards, and their average, rounded up. Grouping them by kind, picking the latest ten, counting the slips and calling one a habit are only tested.
+- **A sketch that's judged too far to one side is at least 0.6 bins that way,** and one that's judged too wide or too narrow is wider or narrower than the heap. That it takes over a quarter, so that a close sketch gets its tick, is only tested.
+- **The shape is judged in the order given under "How the shape is judged".** It's proved that every reading is found, and which reading's verdict wins. That the center comes before the width, that the leftmost reading gives the evidence, and the thresholds that this list doesn't give are only tested.
+- **Left and right are judged alike.** Mirroring both the heap and the sketch gives the same kind of verdict on the shape, with too far left and too far right swapped. The bins and counts that it names may differ. A mirrored line may not make quite the mirrored beads, since a tie in rounding goes to the left.
+- **Outliers** are the outermost beads, up to eight on each side, in bins that hold at most four. If an empty bin cuts any off from the heap, only those count. Their outskirts run from the wall to the last such bin, or to the empty one. The headline says that they loomed too large just when the sketch has at least five more beads there than fell, and at least half as many again. They slipped your mind if at least three fell, and the sketch has under a third as many.
+- **The last ten** get the headline that they may have loomed too large just when their center is 0.4 bins or more to one side of the heap's, and the sketch's is 0.25 or more to the same side. One sketch can't show why it was drawn that way, so this and the verdict on outliers are only signs.
+- **A perfect guess is blamed for nothing.**
+- **A board has one tip if it scores more than 90 hops, and otherwise none.** The tip speaks of a hump just when the board is a Roof whose heap has two.
+
+### The record
+
+- **It has at most 100 boards, and none twice,** whatever was saved. Entering a board that it has changes nothing. A new one goes last, with the guess that was marked, and the others stay as they were, except that a full record loses its oldest.
+- **Only lifting a curtain enters a board, and clearing needs the player's yes.** That's proved of the code that enters a board and the code that clears. That nothing else adds to what's stored or erases it, and that every tab reads the same record back, are only tested.
+- **The record agrees with the verdicts.** It saves guesses, and marks them again when it's opened. That gives each board the same heap, score and mistakes as its verdict did. The scores are in the order of the boards, and their average is rounded up. Grouping them by kind, picking the latest ten, counting the mistakes and calling one a habit are only tested.
 
 ## What's only tested
 
