@@ -2,7 +2,7 @@
 
 ## 2027-01-08, of commit 5014954
 
-One bug was found. Boards are counted from 1.
+One bug was found. Boards and bins are counted from 1.
 
 ### Bug: the page jumps in the middle of the first stroke, which loses or bends the sketch
 
