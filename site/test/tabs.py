@@ -2,73 +2,19 @@
 """Keeps a record in the built site, in ways that a page test can't: from tabs that lift at the very
 same moment, from a page that Back really restores, and in a browser that refuses to be read.
 """
-import functools, http.server, json, os, pathlib, shutil, subprocess, sys, tempfile, threading, time
+import os, pathlib, time
+from chromium import Tab, run_in_browser
 
-# Each frame counts as a quarter of a second. They come at once while beads are falling or hopping.
-HELPERS = """
-let now = 0;
-const delay = () => document.querySelector(".tally") || button("Skip ahead") ? 0 : 250;
-window.requestAnimationFrame = (frame) => setTimeout(() => frame(now += 250), delay());
-addEventListener("pageshow", (event) => window.isRestored = event.persisted);
-window.button = (label) => [...document.querySelectorAll("button:enabled")]
-  .find((button) => (button.ariaLabel ?? button.textContent) == label);
-"""
 REFUSAL = """Object.defineProperty(window, "indexedDB", { get() { throw new Error("No."); } });"""
 
 
-def call(method, session={}, **params):
-    browser.stdin.write(json.dumps({"id": 1, "method": method, "params": params, **session}) + "\0")
-    browser.stdin.flush()
-    while True:
-        reply = json.loads("".join(iter(lambda: browser.stdout.read(1) or "\0", "\0")))
-        if "id" in reply:
-            return reply.get("result", {})
-
-
-class Tab:
-    def __init__(self, show, script=""):
-        target = call("Target.createTarget", url="about:blank", newWindow=True)
-        self.session = call("Target.attachToTarget", flatten=True, **target)
-        call("Page.enable", self.session)
-        call("Page.addScriptToEvaluateOnNewDocument", self.session, source=HELPERS + script)
-        self.visit(show)
-
-    def visit(self, show):
-        call("Page.navigate", self.session, url=f"http://127.0.0.1:{server.server_port}/?show={show}")
-        self.wait_for(f"location.search == '?show={show}' && button('Drop the beads')")
-
-    def run(self, code):
-        reply = call("Runtime.evaluate", self.session, expression=code, returnByValue=True)
-        return reply.get("result", {}).get("value")
-
-    def wait_for(self, condition):
-        deadline = time.monotonic() + 120
-        while not self.run(f"Boolean({condition})"):
-            if time.monotonic() > deadline:
-                sys.exit(f"Waited for {condition}, and saw: {self.run('document.body.innerText')}")
-            time.sleep(0.1)
-
-    def click(self, label):
-        self.wait_for(f"button({label!r})")
-        self.run(f"button({label!r}).click()")
-
-    # Puts all the beads in the middle bin, or in the one that these keys move to.
-    def draw(self, *keys):
-        time.sleep(0.5)
-        self.click("Drop the beads")
-        self.wait_for("document.querySelector('canvas.drawing')")
-        for key in [*keys, "ArrowUp"]:
-            event = f"new KeyboardEvent('keydown', {{ key: {key!r}, bubbles: true }})"
-            self.run(f"document.querySelector('main').dispatchEvent({event})")
-        time.sleep(0.5)
-
-    def scores(self, count):
-        self.click("Your record")
-        bars = "[...document.querySelectorAll('.chart li')]"
-        self.wait_for(f"document.querySelector('.ledger p') && {bars}.length == {count}")
-        scores = self.run(f"{bars}.map((bar) => bar.textContent)")
-        self.click("Back to the game")
-        return scores
+def scores(tab, count):
+    tab.click("Your record")
+    bars = "[...document.querySelectorAll('.chart li')]"
+    tab.wait_for(f"document.querySelector('.ledger p') && {bars}.length == {count}")
+    scores = tab.run(f"{bars}.map((bar) => bar.textContent)")
+    tab.click("Back to the game")
+    return scores
 
 
 def play():
@@ -80,20 +26,20 @@ def play():
         tab.run(f"setTimeout(() => button('Lift the curtain').click(), {moment} - Date.now())")
     for tab in tabs:
         tab.wait_for("button('Next board')")
-    seen = [tab.scores(2) for tab in tabs]
+    seen = [scores(tab, 2) for tab in tabs]
     assert seen[0] == seen[1] == seen[2], seen
 
     refused = Tab(4, REFUSAL)
     refused.draw()
     refused.click("Lift the curtain")
     refused.wait_for("button('Next board') && document.body.innerText.includes('be saved')")
-    assert refused.scores(0) == []
+    assert scores(refused, 0) == []
 
     tab = tabs[0]
     tab.visit(3)
     tab.draw()
     tab.click("Lift the curtain")
-    three = tab.scores(3)
+    three = scores(tab, 3)
     tab.run("history.back()")
     tab.wait_for("location.search == '?show=1' && 'isRestored' in window")
     if not tab.run("isRestored"):
@@ -101,24 +47,7 @@ def play():
     tab.click("Next board")
     tab.draw()
     tab.click("Lift the curtain")
-    assert three[:2] == seen[0] and tab.scores(4)[:3] == three == tabs[1].scores(4)[:3]
+    assert three[:2] == seen[0] and scores(tab, 4)[:3] == three == scores(tabs[1], 4)[:3]
 
 
-site = functools.partial(http.server.SimpleHTTPRequestHandler, directory=os.environ["SITE"])
-server = http.server.ThreadingHTTPServer(("127.0.0.1", 0), site)
-threading.Thread(target=server.serve_forever, daemon=True).start()
-chromium = os.getenv("CHROME") or os.getenv("CHROME_PATH") or shutil.which("chromium")
-if not chromium:
-    sys.exit("Put chromium on PATH, or set CHROME_PATH.")
-flags = ["--no-sandbox"] if os.getenv("STET_NO_BROWSER_SANDBOX") else []
-with tempfile.TemporaryDirectory(ignore_cleanup_errors=True) as profile:
-    # Chromium takes commands on descriptor 3, and replies on 4.
-    browser = subprocess.Popen([
-        "sh", "-c", 'exec "$0" "$@" 3<&0 4>&1 >/dev/null 2>&1', chromium, "--headless", *flags,
-        "--disable-background-networking", "--remote-debugging-pipe", f"--user-data-dir={profile}",
-    ], stdin=subprocess.PIPE, stdout=subprocess.PIPE, encoding="utf-8")
-    try:
-        play()
-    finally:
-        browser.terminate()
-        browser.wait()
+run_in_browser(play)

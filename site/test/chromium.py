@@ -1,0 +1,81 @@
+"""Serves the built site, and plays it in Chromium, for the scripts beside this file."""
+import functools, http.server, json, os, shutil, subprocess, sys, tempfile, threading, time
+
+# Each frame counts as a quarter of a second. They come at once while beads are falling or hopping.
+HELPERS = """
+let now = 0;
+const delay = () => document.querySelector(".tally") || button("Skip ahead") ? 0 : 250;
+window.requestAnimationFrame = (frame) => setTimeout(() => frame(now += 250), delay());
+addEventListener("pageshow", (event) => window.isRestored = event.persisted);
+window.button = (label) => [...document.querySelectorAll("button:enabled")]
+  .find((button) => (button.ariaLabel ?? button.textContent) == label);
+"""
+
+
+def call(method, session={}, **params):
+    browser.stdin.write(json.dumps({"id": 1, "method": method, "params": params, **session}) + "\0")
+    browser.stdin.flush()
+    while True:
+        reply = json.loads("".join(iter(lambda: browser.stdout.read(1) or "\0", "\0")))
+        if "id" in reply:
+            return reply.get("result", {})
+
+
+class Tab:
+    def __init__(self, show, script=""):
+        target = call("Target.createTarget", url="about:blank", newWindow=True)
+        self.session = call("Target.attachToTarget", flatten=True, **target)
+        call("Page.enable", self.session)
+        call("Page.addScriptToEvaluateOnNewDocument", self.session, source=HELPERS + script)
+        self.visit(show)
+
+    def visit(self, show):
+        call("Page.navigate", self.session, url=f"http://127.0.0.1:{server.server_port}/?show={show}")
+        self.wait_for(f"location.search == '?show={show}' && button('Drop the beads')")
+
+    def run(self, code):
+        reply = call("Runtime.evaluate", self.session, expression=code, returnByValue=True)
+        return reply.get("result", {}).get("value")
+
+    def wait_for(self, condition):
+        deadline = time.monotonic() + 120
+        while not self.run(f"Boolean({condition})"):
+            if time.monotonic() > deadline:
+                sys.exit(f"Waited for {condition}, and saw: {self.run('document.body.innerText')}")
+            time.sleep(0.1)
+
+    def click(self, label):
+        self.wait_for(f"button({label!r})")
+        self.run(f"button({label!r}).click()")
+
+    # Puts all the beads in the middle bin, or in the one that these keys move to.
+    def draw(self, *keys):
+        time.sleep(0.5)
+        self.click("Drop the beads")
+        self.wait_for("document.querySelector('canvas.drawing')")
+        for key in [*keys, "ArrowUp"]:
+            event = f"new KeyboardEvent('keydown', {{ key: {key!r}, bubbles: true }})"
+            self.run(f"document.querySelector('main').dispatchEvent({event})")
+        time.sleep(0.5)
+
+
+def run_in_browser(play):
+    global browser, server
+    site = functools.partial(http.server.SimpleHTTPRequestHandler, directory=os.environ["SITE"])
+    server = http.server.ThreadingHTTPServer(("127.0.0.1", 0), site)
+    threading.Thread(target=server.serve_forever, daemon=True).start()
+    chromium = os.getenv("CHROME") or os.getenv("CHROME_PATH") or shutil.which("chromium")
+    if not chromium:
+        sys.exit("Put chromium on PATH, or set CHROME_PATH.")
+    flags = ["--no-sandbox"] if os.getenv("STET_NO_BROWSER_SANDBOX") else []
+    with tempfile.TemporaryDirectory(ignore_cleanup_errors=True) as profile:
+        # Chromium takes commands on descriptor 3, and replies on 4.
+        browser = subprocess.Popen([
+            "sh", "-c", 'exec "$0" "$@" 3<&0 4>&1 >/dev/null 2>&1', chromium, "--headless", *flags,
+            "--disable-background-networking", "--remote-debugging-pipe", f"--user-data-dir={profile}",
+        ], stdin=subprocess.PIPE, stdout=subprocess.PIPE, encoding="utf-8")
+        try:
+            play()
+        finally:
+            browser.terminate()
+            browser.wait()
