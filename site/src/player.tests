@@ -17,6 +17,15 @@ pub fn open_game(address: Str) -> BrowserTab {
   tab
 }
 
+// Opens show 1 in a window that has this size from the start.
+pub fn open_window(width: Int, height: Int) -> BrowserTab {
+  tab = open_blank_tab()
+  tab.resize(width, height)
+  tab.visit("/?show=1")
+  tab.set_frame_rate(4)
+  tab
+}
+
 // Opens a tab that has made these guesses at a show.
 pub fn resume_with(guesses: List<List<u8>>, address: Str, show: Int = 1) -> BrowserTab {
   tab = open_blank_tab()

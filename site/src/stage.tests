@@ -1,5 +1,7 @@
-import test_tabs { BrowserTab, css, wait }
-import ./player { bin_x, draw, is_blue, open_game, painted_beads, resume_with, watch_beads }
+import test_tabs { BrowserTab, becomes_true, css, wait }
+import ./player {
+  bin_x, draw, is_blue, open_game, open_window, painted_beads, resume_with, watch_beads,
+}
 import ./rules/samples { pile_at }
 
 with test_tabs
@@ -104,4 +106,71 @@ test "a reload starts an unfinished board over, and keeps no guess at it" {
   tab.reload()
   expect tab.is_visible("Drop the beads") and tab.is_disabled("Board 1, not played")
   expect tab.name_of(css("canvas")).starts_with("A cabinet with closed doors")
+}
+
+type Pointer = mouse | finger
+
+// Drags through these points, which are in the canvas's units, and fails if the canvas moves.
+fn drag_steadily(tab: BrowserTab, pointer: Pointer, points: [(Int, Int)]) {
+  canvas = css("canvas")
+  place = tab.bounding_box(canvas)
+  for index, (across, down) in points {
+    (x, y) = (F64(across) * place.width / 680.0, F64(down) * place.width / 680.0)
+    match pointer {
+      :mouse => {
+        tab.point_at(canvas, x, y)
+        if index == 0 { tab.pointer_down() }
+      }
+      :finger => if index == 0 {
+        tab.finger_down(canvas, x, y)
+      } else {
+        tab.finger_move(canvas, x, y)
+      }
+    }
+
+    expect tab.bounding_box(canvas) == place
+  }
+
+  if pointer == :mouse { tab.pointer_up() } else { tab.finger_up() }
+  wait(500ms)
+  expect tab.bounding_box(canvas) == place
+}
+
+// From the floor of bin 2 to half the curtain's height at bin 7, and down to the floor of bin 12.
+fn hill(moves: Int) -> List<(Int, Int)> {
+  List.filled_by(
+    moves + 1,
+    i => (bin_x(2) + 360 * i / moves, 620 + 170 * (2 * i - moves).abs() / moves),
+  )
+}
+
+fn shows_bell(tab: BrowserTab) -> Bool {
+  tab.name_of(css("canvas"))
+    == "Your sketch, from left to right: 0, 0, 0, 4, 8, 12, 16, 20, 16, 12, 8, 4, 0, 0, 0, 0, 0."
+}
+
+test "in a narrow window, the curtain holds still for a first stroke, and Enter then lifts it" {
+  set_time_limit(10m)
+  (width, height, pointer) = each(
+    (640, 700, Pointer.mouse),
+    (500, 600, Pointer.mouse),
+    (683, 740, Pointer.mouse),
+    (540, 620, Pointer.finger),
+  )
+  tab = open_window(width, height)
+  watch_beads(tab)
+  start = tab.bounding_box(css("canvas"))
+  drag_steadily(tab, pointer, hill(40))
+  expect shows_bell(tab)
+
+  tab.click("Wipe")
+  tab.scroll_by(css("main"), 0.0, tab.bounding_box(css("canvas")).y - start.y)
+  wait(500ms)
+  expect tab.bounding_box(css("canvas")) == start and not shows_bell(tab)
+  drag_steadily(tab, pointer, hill(40))
+  expect shows_bell(tab)
+
+  tab.press("enter")
+  expect becomes_true(15s, () => tab.is_visible("Next board"))
+  expect tab.texts(css(".score")) == ["28 hops"]
 }
