@@ -174,3 +174,42 @@ test "in a narrow window, the curtain holds still for a first stroke, and Enter 
   expect becomes_true(15s, () => tab.is_visible("Next board"))
   expect tab.texts(css(".score")) == ["28 hops"]
 }
+
+// Scrolls as far as the page allows toward putting this level of the canvas at `y` in the window.
+fn scroll_level_to(tab: BrowserTab, level: Int, y: Int) {
+  place = tab.bounding_box(css("canvas"))
+  tab.scroll_by(css("main"), 0.0, place.y + F64(level) * place.width / 680.0 - F64(y))
+  wait(500ms)
+}
+
+// Each stroke starts from a different state of the words and buttons, which share the page.
+fn draw_every_way(tab: BrowserTab, pointer: Pointer) {
+  place = tab.bounding_box(css("canvas"))
+  dab: List<(Int, Int)> = [(bin_x(7), 620)]
+  for points in [hill(2), hill(2), dab] {
+    drag_steadily(tab, pointer, points)
+    expect shows_bell(tab) and tab.is_focused("Lift the curtain")
+  }
+
+  drag_steadily(tab, pointer, [(bin_x(0), 795), (bin_x(16), 795)])
+  expect tab.is_disabled("Lift the curtain")
+  tab.press("up")
+  wait(500ms)
+  expect tab.bounding_box(css("canvas")) == place and tab.is_focused("Lift the curtain")
+  drag_steadily(tab, pointer, hill(2))
+  expect shows_bell(tab) and tab.is_focused("Lift the curtain")
+  tab.press("backspace")
+}
+
+test "however the window is sized and scrolled, drawing moves nothing and gives the same sketch" {
+  set_time_limit(10m)
+  pointer = each(Pointer.mouse, Pointer.finger)
+  tab = ready_to_draw()
+  for (width, height) in [(320, 220), (390, 800), (512, 250), (683, 740), (802, 293), (1280, 500)] {
+    tab.resize(width, height)
+    for (level, y) in [(800, height), (610, 0)] {
+      scroll_level_to(tab, level, y)
+      draw_every_way(tab, pointer)
+    }
+  }
+}
