@@ -116,6 +116,7 @@ From here on, "the sketch" means its 100 beads, and not the line that was drawn.
 - That two different boards look alike until the curtain lifts. site/src/hidden.tests makes the same moves on both, and at five moments compares the page's words and labels, the canvas's description, and every pixel of a shrunken canvas. It leaves out the slot while a bead is in it, and could miss a very small mark.
 - How beads fall, that each one flashes by in order, and which shapes the ramps tend to make.
 - Turning a pointer's stroke or the keys into heights, and that the keys can draw any pile.
+- That the curtain holds still while it's drawn on, and that Enter then lifts it. site/src/stage.tests tries nine sizes of window.
 - That the animation plays the counted hops, and that the canvas and the page show the right beads and figures, and tint the bins of a missed hump or of too deep a valley.
 - The exact verdict on the shape, with its side and its bins, against a slow model.
 - The rest of the wording, the ratings, how often each habit is counted, and the best total.
@@ -133,6 +134,7 @@ Nothing tests that the sound comes back after a phone suspends it. It's checked 
 ## Other rules
 
 - The beads wait while the tab is hidden, or the help or the record is open.
+- Drawing never moves the curtain, whether it's done with a pointer or the keys, so the same stroke gives the same sketch in any window. After any stroke that leaves a sketch, Enter lifts the curtain.
 - Each row of counts under the bins has a label, which covers no count. The marks for the real center and width stand out against any stack of beads.
 - At the end of a show, the buttons fill each of their rows.
 - Turning the sound off lets a bead's note, or the curtain's flourish, finish if it has begun.

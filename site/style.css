@@ -130,6 +130,11 @@ strong { color: var(--chalk) }
 .tally { font-variant-numeric: tabular-nums }
 .tally progress { width: 100% }
 
+/* It takes the same room whatever it says, since a page that changes height can move the curtain. */
+.key-hint { display: grid; min-height: 1lh }
+.key-hint span { grid-area: 1 / 1 }
+.key-hint .unseen { visibility: hidden }
+
 dialog { background: #132a31 }
 .help { display: grid; gap: 0.9rem; color: var(--mist) }
 .help > * { margin: 0 }

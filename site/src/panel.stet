@@ -1,4 +1,5 @@
 // The words and buttons beside the cabinet, for each phase of a round.
+import browser
 import icons { Icon }
 import ./finale { Finale }
 import ./game
@@ -84,30 +85,36 @@ view Watching() {
 }
 
 view Drawing() {
+  // Enter lifts the curtain after any stroke. `autofocus` would scroll the page to the button, and
+  // so pull the curtain out from under the pointer.
+  task focus_lift {
+    run while game.guess is not none
+    restart on game.round.is_mid_stroke()
+
+    await next_draw()
+    document.element("button#lift").focus(prevent_scroll: true)
+  }
+
   <h2>"Now draw the heap"</h2>
   <p>"Drag across the curtain to chalk its outline, and go over any part again to change it."</p>
   <p>
     "Only the shape matters. Large or small, your line is filled with exactly {bead_count} beads."
   </p>
   <div class="actions">
-    <button
-      class="primary"
-      disabled={game.guess is none}
-      autofocus={game.guess is not none}
-      on.click={game.lift_curtain()}
-    >
+    <button id="lift" class="primary" disabled={game.guess is none} on.click={game.lift_curtain()}>
       <Icon name={icons.theater}/>"Lift the curtain"
     </button>
     <button disabled={game.guess is none} on.click={game.wipe()}>
       <Icon name={icons.eraser}/>"Wipe"
     </button>
   </div>
-  <p class="hint" role="status">
+  <p class="hint key-hint" role="status">
+    <span class="wide-only" class.unseen={game.cursor is not none}>
+      "No mouse? ← and → pick a bin, and ↑ and ↓ change its height. Hold Shift for small steps."
+    </span>
     if game.cursor is some(bin) {
-      "Bin {bin + 1} has {(game.guess?.counts[bin] else 0).with_noun("bead", "beads")}."
-    } else {
-      <span class="wide-only">
-        "No mouse? ← and → pick a bin, and ↑ and ↓ change its height. Hold Shift for small steps."
+      <span>
+        "Bin {bin + 1} has {(game.guess?.counts[bin] else 0).with_noun("bead", "beads")}."
       </span>
     }
   </p>

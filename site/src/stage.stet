@@ -41,6 +41,8 @@ pub view Stage() {
     aria-label={@description}
     class.drawing={game.phase == :drawing}
     on.pointerdown={press(event)}
+    // A press would otherwise take the focus from "Lift the curtain", even just after a tap ends.
+    on.mousedown={if game.phase == :drawing { event.prevent_default() }}
     on.pointermove={
       if @drawing_pointer == event.id { game.extend_stroke(mark_at(point_of(event))) }
     }

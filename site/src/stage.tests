@@ -110,22 +110,21 @@ test "a reload starts an unfinished board over, and keeps no guess at it" {
 
 type Pointer = mouse | finger
 
-// Drags through these points, which are in the canvas's units, and fails if the canvas moves.
+// Drags through these points, which are in the canvas's units, and fails if the canvas moves. It
+// aims at the whole page, since a step would itself scroll a smaller target into view.
 fn drag_steadily(tab: BrowserTab, pointer: Pointer, points: [(Int, Int)]) {
-  canvas = css("canvas")
-  place = tab.bounding_box(canvas)
+  (page, canvas) = (css("main"), css("canvas"))
+  (origin, place) = (tab.bounding_box(page), tab.bounding_box(canvas))
   for index, (across, down) in points {
-    (x, y) = (F64(across) * place.width / 680.0, F64(down) * place.width / 680.0)
+    x = place.x - origin.x + F64(across) * place.width / 680.0
+    y = place.y - origin.y + F64(down) * place.width / 680.0
     match pointer {
       :mouse => {
-        tab.point_at(canvas, x, y)
+        tab.point_at(page, x, y)
         if index == 0 { tab.pointer_down() }
       }
-      :finger => if index == 0 {
-        tab.finger_down(canvas, x, y)
-      } else {
-        tab.finger_move(canvas, x, y)
-      }
+      :finger if index == 0 => tab.finger_down(page, x, y)
+      :finger => tab.finger_move(page, x, y)
     }
 
     expect tab.bounding_box(canvas) == place
