@@ -1,5 +1,7 @@
 import test_tabs { BrowserTab, TestColor, css, wait }
-import ./player { bin_x, color_at, is_amber, is_blue, is_coral, open_game, play_board, resume_with }
+import ./player {
+  bin_x, color_at, is_amber, is_blue, is_coral, open_game, painted_beads, play_board, resume_with,
+}
 import ./rules/samples { pile_at }
 
 with test_tabs
@@ -74,6 +76,21 @@ test "of a wide gap in the sketch, the leftmost bins that were dug too deep are 
   expect tab.texts(css(".finding.fault"))[0]
     == "You dug too deep a valley 10 beads fell in the valley, where you drew 0."
   for bin in 0..17 { expect is_tinted(tab, bin) == (bin is 3 | 4) }
+}
+
+// The third heap of show 229 is 0 5 2 0 0 0 0 1 11 14 18 14 19 8 8.
+test "a saved board's far-off beads are marked as outliers, through the last empty bin" {
+  set_time_limit(120s)
+  guess = pile_at(1, [15, 15, 0, 0, 0, 0, 1, 8, 11, 14, 11, 13, 6, 6])
+  tab = resume_with(List.filled(3, guess.to_bytes()), "/", show: 229)
+  tab.click(css("nav button:nth-child(3)"))
+  tab.click(css(".finding", showing: "outliers"))
+  wait(2s)
+  expect tab.texts(css(".score")) == ["214 hops"]
+  expect tab.texts(css(`.fault[aria-pressed="true"]`))
+    == ["Rare outliers loomed too large 7 beads strayed to the outskirts, where you drew 30."]
+  for bin in 0..17 { expect is_tinted(tab, bin) == (bin < 7) }
+  expect painted_beads(tab, is_coral) == [0, 5, 2] + List.filled(14, 0)
 }
 
 // The second heap of show 176 has 49 beads in bin 7, which are squeezed together to fit.

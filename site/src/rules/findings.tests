@@ -153,3 +153,19 @@ test rating {
   160 => "A little hazy"
   161 => "The beads fooled you"
 }
+
+// Boards are counted from 1.
+fn outlier_words(show: Int, board_number: Int, sketch: [Int]) -> Text {
+  in_words(outlier_finding(Outcome(pile_at(0, sketch), boards_for_show(show)[board_number - 1])))
+}
+
+test "seven beads beyond four empty bins are outliers, though five are in one bin" {
+  heap = [0, 5, 2, 0, 0, 0, 0, 1, 11, 14, 18, 14, 19, 8, 8, 0, 0]
+  expect boards_for_show(229)[2].heap().counts == heap
+  expect outlier_words(229, 3, [0, 15, 15, 0, 0, 0, 0, 1, 8, 11, 14, 11, 13, 6, 6, 0, 0])
+    == "✗ Rare outliers loomed too large. 7 beads strayed to the outskirts, where you drew 30."
+  expect outlier_words(229, 3, [0, 0, 0, 0, 0, 0, 0, 4, 12, 16, 18, 18, 16, 10, 6, 0, 0])
+    == "✗ The outliers slipped your mind. 7 beads strayed to the outskirts, where you drew 0."
+  expect outlier_words(229, 3, heap)
+    == "✓ The outliers didn't loom large. 7 beads strayed to the outskirts, where you drew 7."
+}

@@ -1,3 +1,4 @@
+import ./board { boards_for_show }
 import ./samples { pile_at }
 
 // The outliers at each end of a heap that starts at bin 3. Its mirror image has to agree.
@@ -31,4 +32,24 @@ test "if an empty bin cuts any off, only those count, on either side" {
 test "a heap against a wall has no outliers on that side" {
   expect fringes(pile_at(0, [98, 2])) == [Stretch { start: 1, end: 17 }]
   expect fringes(pile_at(16, [100])).is_empty()
+}
+
+// The number of outliers on each side of a real heap, and their first and last bins. Boards and
+// bins are counted from 1.
+fn outskirts_of(show: Int, board_number: Int, counts: [Int]) -> List<(Int, Int, Int)> {
+  heap = boards_for_show(show)[board_number - 1].heap()
+  expect heap.counts == counts
+  fringes(heap).map(fringe => (heap.beads_in(fringe), fringe.start + 1, fringe.end))
+}
+
+test "up to 15 beads beyond two empty bins are all outliers, and a thin edge then isn't" {
+  expect outskirts_of(27, 2, [0, 2, 3, 4, 0, 0, 0, 0, 5, 15, 8, 20, 23, 12, 6, 2, 0]) == [(9, 1, 8)]
+  expect outskirts_of(1406, 5, [0, 0, 0, 6, 10, 23, 15, 17, 9, 4, 1, 0, 0, 5, 3, 6, 1])
+    == [(15, 12, 17)]
+}
+
+test "sixteen far-off beads aren't all outliers, and nor is a second hump" {
+  expect outskirts_of(475, 3, [1, 3, 0, 4, 4, 4, 0, 0, 0, 0, 3, 13, 35, 26, 5, 2, 0]) == [(4, 1, 3)]
+  expect outskirts_of(296, 5, [0, 5, 5, 0, 0, 0, 2, 6, 7, 10, 27, 17, 14, 4, 3, 0, 0])
+    == [(7, 14, 17)]
 }
