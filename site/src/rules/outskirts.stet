@@ -1,6 +1,6 @@
 // Where a heap's outliers lie.
-import ./humps { has_two_humps }
-import ./pile { Pile, Stretch, bin_count }
+import ./humps { has_two_humps, readings_of }
+import ./pile { Bin, Pile, Stretch, bin_count }
 
 // README.md's rule: outliers are the outermost beads on each side, up to eight of them, in bins
 // that hold at most four. Unless the heap has two humps, so are up to 15 that lie beyond two empty
@@ -20,6 +20,8 @@ spec fn is_on_thin_edge(counts: [Int], bin: Int) -> Bool {
 }
 
 spec fn is_cut_off(counts: [Int], has_one_hump: Bool, bin: Int) -> Bool {
+  opaque
+
   is_on_thin_island(counts, bin) or (has_one_hump and is_far_off(counts, bin))
 }
 
@@ -63,33 +65,57 @@ pub fn fringes(heap: Pile) -> List<Stretch> {
   claim result.size <= 2 and result.all(fringe => 1 <= heap.beads_in(fringe) <= 15)
   claim if has_two_humps(heap) { result.all(fringe => heap.beads_in(fringe) <= 8) }
 
-  // Nor is any of a few far-off beads left out, unless they could be a second hump.
-  claim every gap in 0..bin_count - 1 {
-    if not has_two_humps(heap) and heap.counts[gap] == 0 and heap.counts[gap + 1] == 0 {
-      beads = heap.counts[..gap].sum()
-      (if 1 <= beads <= 15 {
-        result.any(fringe => fringe.start == 0 and fringe.end >= gap + 2)
-      })
-        and (if 85 <= beads <= 99 {
-          result.any(fringe => fringe.start <= gap and fringe.end == bin_count)
-        })
-    }
-  }
-
   claim every bin in 0..bin_count {
     result.count(fringe => fringe.start <= bin < fringe.end)
       == if is_outlying(heap, bin) { 1 } else { 0 }
   }
 
-  prove every width in 0..=bin_count {
-    heap.counts.reversed()[..width].sum() == heap.counts[bin_count - width..].sum()
+  proof sums_from_the_right(heap.counts, bin_count)
+  prove any bin in 0..bin_count { heap.counts[bin] > 4 }
+  has_one_hump = readings_of(heap).is_empty()
+  islands = edges(heap, counts => cut_off_width(counts, has_one_hump))
+
+  // The two sides can't meet, since most of the beads lie between them.
+  spec left = cut_off_width(heap.counts, has_one_hump)
+  spec right = cut_off_width(heap.counts.reversed(), has_one_hump)
+  prove left + right <= bin_count
+  prove every bin in 0..bin_count {
+    islands.count(fringe => fringe.start <= bin < fringe.end)
+      == if is_cut_off(heap.counts, has_one_hump, bin)
+          or is_cut_off(heap.counts.reversed(), has_one_hump, bin_count - 1 - bin) {
+            1
+          } else {
+            0
+          }
   }
 
-  prove any bin in 0..bin_count { heap.counts[bin] > 4 }
-  islands = edges(heap, island_width)
   prove islands.is_empty()
-    == not (is_on_thin_island(heap.counts, 0) or is_on_thin_island(heap.counts.reversed(), 0))
+    == not (is_cut_off(heap.counts, has_one_hump, 0)
+      or is_cut_off(heap.counts.reversed(), has_one_hump, 0))
   if islands.is_empty() { edges(heap, fringe_width) } else { islands }
+}
+
+// However outliers are defined, none of a few far-off beads is left unmarked, unless the heap has
+// two humps. `gap` is the first of two empty bins.
+pub proof fn marks_far_off_beads(heap: Pile, gap: Int, bin: Bin) {
+  require not has_two_humps(heap)
+  require 0 <= gap < bin_count - 1 and heap.counts[gap] == 0 and heap.counts[gap + 1] == 0
+  require (bin <= gap + 1 and 1 <= heap.counts[..gap].sum() <= 15)
+    or (bin >= gap and 1 <= heap.counts[gap + 2..].sum() <= 15)
+  claim fringes(heap).count(fringe => fringe.start <= bin < fringe.end) == 1
+
+  sums_from_the_right(heap.counts, bin_count)
+  if bin <= gap + 1 and 1 <= heap.counts[..gap].sum() <= 15 {
+    prove heap.counts[..gap + 2].sum() == heap.counts[..gap].sum()
+    prove is_far_off(heap.counts, 0) and is_far_off(heap.counts, bin)
+  } else {
+    spec mirror = heap.counts.reversed()
+    prove mirror[bin_count - 2 - gap] == 0 and mirror[bin_count - 1 - gap] == 0
+    prove mirror[..bin_count - gap].sum() == heap.counts[gap + 2..].sum()
+    prove is_far_off(mirror, 0) and is_far_off(mirror, bin_count - 1 - bin)
+  }
+
+  prove is_outlying(heap, bin)
 }
 
 // An edge where nothing fell is left out, since what's drawn there can't be put down to an outlier.
@@ -97,6 +123,40 @@ fn edges(heap: Pile, width_of: fn([Int]) -> Int) -> List<Stretch> {
   left = Stretch { start: 0, end: width_of(heap.counts) }
   right = Stretch { start: bin_count - width_of(heap.counts.reversed()), end: bin_count }
   [left, right].filter(edge => heap.beads_in(edge) > 0)
+}
+
+// In a heap with two humps, the far-off beads may be one of them.
+fn cut_off_width(counts: [Int], has_one_hump: Bool) -> Int {
+  claim 0 <= result <= counts.size
+  claim if counts.all(count => count >= 0) {
+    counts[..result].sum() <= if has_one_hump { 15 } else { 8 }
+  }
+
+  claim if counts.all(count => count >= 0) {
+    every bin in 0..counts.size {
+      is_cut_off(counts, has_one_hump, bin) == (bin < result and counts[..result].sum() > 0)
+    }
+  }
+
+  if has_one_hump { max(island_width(counts), far_off_width(counts)) } else { island_width(counts) }
+}
+
+// Through the innermost two empty bins that have at most 15 beads between them and the wall.
+fn far_off_width(counts: [Int]) -> Int {
+  claim 0 <= result <= counts.size and counts[..result].sum() <= 15
+  claim if counts.all(count => count >= 0) {
+    every bin in 0..counts.size {
+      is_far_off(counts, bin) == (bin < result and counts[..result].sum() > 0)
+    }
+  }
+
+  for gap in reverse 1..counts.size {
+    if counts[gap - 1] == 0 and counts[gap] == 0 and counts[..gap + 1].sum() <= 15 {
+      return gap + 1
+    }
+  }
+
+  0
 }
 
 // The part of a fringe that an empty bin cuts off from the rest of the heap.
@@ -130,6 +190,15 @@ fn fringe_width(counts: [Int]) -> Int {
   }
 
   counts.size
+}
+
+proof fn sums_from_the_right(counts: [Int], widest: Int) {
+  require 0 <= widest <= counts.size
+  claim every width in 0..=widest {
+    counts.reversed()[..width].sum() == counts[counts.size - width..].sum()
+  }
+
+  if widest > 0 { sums_from_the_right(counts, widest - 1) }
 }
 
 spec fn beads_before(counts: [Int], stretch: Stretch, end: Int) -> Int {

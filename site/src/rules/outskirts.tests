@@ -13,7 +13,7 @@ test "a bin of four beads may hold outliers, but not one of five" {
   expect outliers_of([4, 96]) == [4]
   expect outliers_of([5, 95]).is_empty()
   expect outliers_of([1, 5, 94]) == [1]
-  expect outliers_of([5, 0, 0, 95]).is_empty()
+  expect outliers_of([5, 0, 95]).is_empty()
 }
 
 test "each side may have eight outliers, but not nine" {
@@ -27,6 +27,19 @@ test "if an empty bin cuts any off, only those count, on either side" {
   expect outliers_of([1, 0, 3, 94, 2]) == [1]
   expect outliers_of([1, 0, 2, 0, 3, 92, 2]) == [3]
   expect outliers_of([1, 0, 3, 92, 2, 0, 2]) == [1, 2]
+}
+
+test "beyond two empty bins, a bin of any height holds outliers, along with any others cut off" {
+  expect outliers_of([5, 0, 0, 95]) == [5]
+  expect outliers_of([9, 0, 0, 89, 2]) == [9]
+  expect outliers_of([5, 0, 0, 6, 0, 0, 89]) == [11]
+  expect outliers_of([5, 0, 0, 6, 0, 5, 0, 0, 84]) == [5]
+  expect outliers_of([1, 0, 0, 2, 0, 97]) == [3]
+  expect outliers_of([7, 0, 0, 91, 0, 2]) == [7, 2]
+  expect outliers_of([7, 0, 0, 84, 0, 0, 9]) == [7, 9]
+
+  // Ten on the right are a second hump, so the rule is off on the left too.
+  expect outliers_of([7, 0, 0, 83, 0, 0, 10]).is_empty()
 }
 
 test "a heap against a wall has no outliers on that side" {
