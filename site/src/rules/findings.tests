@@ -169,3 +169,21 @@ test "seven beads beyond four empty bins are outliers, though five are in one bi
   expect outlier_words(229, 3, heap)
     == "✓ The outliers didn't loom large. 7 beads strayed to the outskirts, where you drew 7."
 }
+
+const different =
+  "✗ You drew a different shape. Its center and its width were about right, but its outline wasn't."
+
+test "two humps in the wrong places get no tick, though the center and the width match" {
+  expect review_of(boards_for_show(85)[2], [0, 0, 0, 0, 3, 11, 21, 16, 6, 1, 0, 0, 0, 5, 18, 16, 3])
+    == "257 {different}"
+  expect review_of(boards_for_show(101)[1], [
+    0, 0, 2, 6, 17, 19, 12, 5, 2, 1, 0, 0, 4, 11, 10, 7, 4,
+  ]) == "202 {different}"
+}
+
+test "a shape keeps its tick at 90 hops, and loses it at 91" {
+  expect review_of(boards_for_show(104)[4], [1, 3, 4, 7, 9, 12, 13, 13, 12, 9, 7, 5, 3, 1, 1, 0, 0])
+    == "90 ✓ You caught the broad shape. Its center and its width were both about right."
+  expect review_of(boards_for_show(141)[4], [0, 1, 2, 2, 5, 6, 9, 11, 12, 12, 12, 9, 8, 5, 3, 2, 1])
+    == "91 {different}"
+}
