@@ -34,6 +34,9 @@ fn shape_finding(outcome: Outcome) -> Finding {
   // Whatever the headline, a sketch gets no tick unless its center and its width are about right.
   claim result.is_fault or is_about_right(outcome.guess, outcome.heap)
 
+  // Nor does one that scores more than 90 hops.
+  claim result.is_fault or outcome.hops.size <= 90
+
   // The side that's named and the beads that are counted are those of a real hump.
   claim if result.title.contains("missed") {
     any bins: Stretch {
