@@ -30,10 +30,10 @@ A *reading* of a pile picks one of its deepest valleys, and one of the fullest p
 
 Then the first of these that applies decides:
 
-1. Both humps are caught if any reading says so. But if the sketch's center or its width is off, it's told that instead, which isn't a missed hump among the habits.
+1. Both humps are caught if any reading says so. But if step 4 finds a fault, it's told that instead, which isn't a missed hump among the habits.
 2. A hump is missed if every reading says so.
 3. The humps are blurred if any reading says so.
-4. Otherwise the sketch is judged by its center, and then by its width.
+4. Otherwise the sketch is judged by its center, and then by its width. If both are about right but it scores more than 90 hops, it's told "You drew a different shape", which marks the two centers.
 
 Over a heap with one hump, the sketch dug too deep a valley if, in any of its own readings, at least six more beads fell in the valley than it has there. The side, the counts and the tinted bins come from the leftmost reading that gives the verdict.
 
@@ -96,7 +96,8 @@ From here on, "the sketch" means its 100 beads, and not the line that was drawn.
 - **A missed hump is on the side and in the bins that the verdict names,** and the sketch has under a third of the beads that fell there. The sentence under the headline gives the side and the counts of a real hump. That it's the missed one is only tested.
 - **Bins that are called a valley lie between two humps:** the sketch's if it dug too deep, and otherwise the heap's.
 - **A sketch blurs two humps only if it has no dip within the heap.** A dip is a bin that's at least two beads below some bin on each side, and it's within the heap if at least ten beads fell on each side of it. A sketch catches both humps only if it has such a dip, and at least a third of the beads on each side of the valley.
-- **No sketch gets a tick for its shape if its center is 0.6 bins or more off, or either pile is over a quarter wider than the other.** A pile's width is how far its average bead is from its center, rounded down to a hundredth of a bin.
+- **No sketch gets a tick for its shape if it scores more than 90 hops, or its center is 0.6 bins or more off, or either pile is over a quarter wider than the other.** A pile's width is how far its average bead is from its center, rounded down to a hundredth of a bin.
+- **A sketch is judged a different shape only if its center and its width are about right, and it scores more than 90 hops.**
 - **A sketch that's judged too far to one side is at least 0.6 bins that way,** and one that's judged too wide or too narrow is wider or narrower than the heap. That it takes over a quarter, so that a close sketch gets its tick, is only tested.
 - **The shape is judged in the order given under "How the shape is judged".** It's proved that every reading is found, and which reading's verdict wins. That the center comes before the width, that the leftmost reading gives the evidence, and the thresholds that this list doesn't give are only tested.
 - **Left and right are judged alike.** Mirroring both the heap and the sketch gives the same kind of verdict on the shape, with too far left and too far right swapped. The bins and counts that it names may differ. A mirrored line may not make quite the mirrored beads, since a tie in rounding goes to the left.

@@ -1,6 +1,9 @@
 import test_tabs { becomes_true, css, wait }
-import ./player { draw, open_game, play_board, resume_with }
+import ./player {
+  color_at, draw, is_amber, is_blue, open_game, play_board, read_record, resume_with, save_entries,
+}
 import ./rules/pile { Pile }
+import ./rules/record { entry_for }
 import ./rules/samples { landings_of, pile_at }
 
 with test_tabs
@@ -58,6 +61,32 @@ test "two even humps over uneven ones get no tick, and aren't counted as a misse
   expect tab.texts(css(".verdict")) == ["244 hops The beads fooled you"]
   expect tab.texts(css(".finding.fault")).first()
     == "You drew it too far right Your center was 2.4 bins from the real one."
+}
+
+// The show's other boards are guessed exactly.
+test "a different shape is a fault that marks both centers, and isn't counted as a missed hump" {
+  set_time_limit(120s)
+  (show, board, sketch, score) = each(
+    (85, 2, [0, 0, 0, 0, 3, 11, 21, 16, 6, 1, 0, 0, 0, 5, 18, 16, 3], 257),
+    (101, 1, [0, 0, 2, 6, 17, 19, 12, 5, 2, 1, 0, 0, 4, 11, 10, 7, 4], 202),
+  )
+  heaps = List.filled_by(5, position => Pile.from_landings(landings_of(show, position)))
+  guess = pile_at(0, sketch)
+  var guesses = heaps.map(heap => heap.to_bytes())
+  guesses[board] = guess.to_bytes()
+  tab = resume_with(guesses, "/", show: show)
+  expect tab.texts(css(".habits li")).last()?.starts_with("You missed a second hump 0 of") == true
+  save_entries(tab, [entry_for(show, board, guess)])
+  expect read_record(tab, selector: ".standings span").last() == "You missed a second hump 0 of 1"
+
+  tab.click(css("nav button:nth-child({board + 1})"))
+  wait(2s)
+  expect tab.texts(css(".score")) == ["{score} hops"]
+  expect tab.texts(css(`.fault[aria-pressed="true"]`)) == [
+    "You drew a different shape Its center and its width were about right, but its outline wasn't.",
+  ]
+  expect is_amber(color_at(tab, 52 + 36 * heaps[board].center() / 100, 471))
+  expect is_blue(color_at(tab, 52 + 36 * guess.center() / 100, 499))
 }
 
 test "a link to another show starts from its first board" {

@@ -43,7 +43,7 @@ fn paint_shape(pen: Pen, outcome: Outcome) {
       | :blurred_humps(stretch)
       | :both_humps(stretch)
       | :false_valley(stretch) => paint_stretch(pen, stretch, outcome)
-    :exact | :close | :shifted(_) => paint_centers(pen, outcome)
+    :exact | :close | :shifted(_) | :different => paint_centers(pen, outcome)
     :too_wide | :too_narrow => {
       paint_spread(pen, outcome.heap, 0, :amber)
       paint_spread(pen, outcome.guess, 1, :sky)

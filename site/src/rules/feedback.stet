@@ -1,4 +1,5 @@
 // What a guess got right and wrong. This sees only the beads that fell, and never the ramps.
+import ./hops { distance, fewest_hops }
 import ./humps {
   Humps, dips_at_valley, dips_within, has_dip_within, has_two_humps, holds_left_hump,
   holds_right_hump, is_reading, leaves_out_a_hump, lies_between_humps, readings_of,
@@ -20,6 +21,7 @@ pub type Shape =
   | shifted(Side)
   | too_wide
   | too_narrow
+  | different
 
 pub type Outliers = absent | inflated | forgotten | fair
 pub type Recency = typical | followed(Side) | resisted(Side)
@@ -34,7 +36,7 @@ pub fn Shape.is_about_humps(self) -> Bool { @is_missed_hump() or self is :both_h
 pub spec fn Shape.is_true_of(self, guess: Pile, heap: Pile) -> Bool {
   match self {
     :exact => guess == heap
-    :close => is_about_right(guess, heap)
+    :close => is_a_likeness(guess, heap)
     :missed_hump(:left, bins) =>
       holds_left_hump(heap, bins) and 3 * guess.beads_in(bins) < heap.beads_in(bins)
     :missed_hump(:right, bins) =>
@@ -42,7 +44,7 @@ pub spec fn Shape.is_true_of(self, guess: Pile, heap: Pile) -> Bool {
     :blurred_humps(bins) =>
       lies_between_humps(heap, bins) and not has_two_humps(guess) and not dips_within(guess, heap)
     :both_humps(bins) => lies_between_humps(heap, bins)
-      and is_about_right(guess, heap)
+      and is_a_likeness(guess, heap)
       and dips_within(guess, heap)
       and 3 * guess.counts[..bins.start].sum() >= heap.counts[..bins.start].sum()
       and 3 * guess.counts[bins.end..].sum() >= heap.counts[bins.end..].sum()
@@ -51,7 +53,13 @@ pub spec fn Shape.is_true_of(self, guess: Pile, heap: Pile) -> Bool {
     :shifted(:right) => guess.center() >= heap.center() + 60
     :too_wide => guess.spread() > heap.spread()
     :too_narrow => guess.spread() < heap.spread()
+    :different => is_about_right(guess, heap) and not is_a_likeness(guess, heap)
   }
+}
+
+// What it takes to get a tick.
+spec fn is_a_likeness(guess: Pile, heap: Pile) -> Bool {
+  is_about_right(guess, heap) and distance(guess.counts, heap.counts) <= 90
 }
 
 // The centers are under 0.6 bins apart, and neither pile is over a quarter wider than the other.
@@ -92,7 +100,13 @@ spec fn falls_and_rises(counts: [Int]) -> Bool {
 
 // Which of the verdicts that are true of two piles is the one to give.
 internal spec fn Shape.is_due(self, guess: Pile, heap: Pile) -> Bool {
-  broad = judge_center_and_width(guess, heap)
+  fit = judge_center_and_width(guess, heap)
+  broad: Shape = if fit == :close and distance(guess.counts, heap.counts) > 90 {
+    :different
+  } else {
+    fit
+  }
+
   if guess == heap { return self == :exact }
   if any_reading_catches(guess, heap) {
     return if broad == :close { self is :both_humps(_) } else { self == broad }
@@ -145,11 +159,23 @@ fn judge_shape(guess: Pile, heap: Pile) -> Shape {
   claim result.is_due(guess, heap)
 
   if guess == heap { return :exact }
-  broad = judge_center_and_width(guess, heap)
+  broad = judge_broadly(guess, heap)
   readings = readings_of(heap)
   if readings.is_empty() { return judge_drawn_valleys(guess, heap) else broad }
   shape = judge_readings(guess, heap, readings) else return broad
   if shape is :both_humps(_) and broad != :close { broad } else { shape }
+}
+
+const worst_score_with_tick = 90
+
+// Very different piles can have the same center and width, so the score has the last word.
+fn judge_broadly(guess: Pile, heap: Pile) -> Shape {
+  fit = judge_center_and_width(guess, heap)
+  if fit == :close and fewest_hops(guess, heap).size > worst_score_with_tick {
+    :different
+  } else {
+    fit
+  }
 }
 
 internal fn judge_center_and_width(guess: Pile, heap: Pile) -> Shape {
@@ -202,7 +228,7 @@ fn judge_readings(guess: Pile, heap: Pile, readings: [Humps]) -> Shape? {
 fn judge_humps(guess: Pile, heap: Pile, humps: Humps, is_one_mound: Bool) -> Shape? {
   proved require is_one_mound == (not has_two_humps(guess) and not dips_within(guess, heap))
   claim if is_reading(heap, humps) and result is some(shape) {
-    shape.is_true_of(guess, heap) or (shape is :both_humps(_) and not is_about_right(guess, heap))
+    shape.is_true_of(guess, heap) or (shape is :both_humps(_) and not is_a_likeness(guess, heap))
   }
 
   claim if is_reading(heap, humps) and leaves_out_a_hump(guess, heap) {

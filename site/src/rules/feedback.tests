@@ -201,7 +201,12 @@ fn model_fault(guess: Pile, heap: Pile) -> Shape? {
   if heap.center() - guess.center() >= 60 { return :shifted(:left) }
   if guess.center() - heap.center() >= 60 { return :shifted(:right) }
   if 100 * guess.spread() > 125 * heap.spread() { return :too_wide }
-  if 100 * heap.spread() > 125 * guess.spread() { :too_narrow } else { none }
+  if 100 * heap.spread() > 125 * guess.spread() { return :too_narrow }
+
+  // The shortest way pairs the beads off in order.
+  (drawn, fell) = (landings_at(0, guess.counts), landings_at(0, heap.counts))
+  score = List.filled_by(100, bead => (drawn[bead] - fell[bead]).abs()).sum()
+  if score > 90 { :different } else { none }
 }
 
 fn model_shape(guess: Pile, heap: Pile) -> Shape {

@@ -64,9 +64,18 @@ table shape_title(shape: Shape) -> Str {
   :shifted(:right)   => "You drew it too far right"
   :too_wide          => "You drew it too wide"
   :too_narrow        => "You drew it too narrow"
+  :different         => "You drew a different shape"
 }
 
 fn shape_detail(outcome: Outcome) -> Text {
+  claim if outcome.feedback.shape is :missed_hump(side, bins) {
+    (fell, drawn) = (outcome.heap.beads_in(bins), outcome.guess.beads_in(bins))
+    match side {
+      :left => result == "{fell} beads piled up on the left, where you drew {drawn}."
+      :right => result == "{fell} beads piled up on the right, where you drew {drawn}."
+    }
+  }
+
   (guess, heap) = (outcome.guess, outcome.heap)
   match outcome.feedback.shape {
     :exact => "Every bin was exactly right."
@@ -76,6 +85,7 @@ fn shape_detail(outcome: Outcome) -> Text {
       "{beads(heap.beads_in(bins))} fell in the valley, where you drew {guess.beads_in(bins)}."
     :shifted(_) => "Your center was {in_bins(guess.center() - heap.center())} from the real one."
     :too_wide | :too_narrow => "Your average bead was {in_bins(guess.spread())} from its center, against {in_bins(heap.spread())} in the heap."
+    :different => "Its center and its width were about right, but its outline wasn't."
   }
 }
 

@@ -12,6 +12,7 @@ pub fn fewest_hops(guess: Pile, truth: Pile) -> List<Hop> {
     if turns_into(guess.counts, other, truth.counts) { result.size <= other.size }
   }
 
+  claim result.size == distance(guess.counts, truth.counts)
   claim result.is_empty() == (guess.counts == truth.counts)
   claim terminates
 
@@ -99,12 +100,13 @@ pub spec fn turns_into(counts: [Int], hops: [Hop], truth: [Int]) -> Bool {
 }
 
 // How many beads have to cross the wall on the left of a bin, one way or the other.
-spec fn crossings(counts: [Int], truth: [Int], wall: Int) -> Int {
+internal spec fn crossings(counts: [Int], truth: [Int], wall: Int) -> Int {
   if not (0 <= wall <= min(counts.size, truth.size)) { return 0 }
   (counts[..wall].sum() - truth[..wall].sum()).abs()
 }
 
-spec fn distance(counts: [Int], truth: [Int]) -> Int {
+// What the fewest hops come to.
+internal spec fn distance(counts: [Int], truth: [Int]) -> Int {
   claim result >= 0
   claim if counts == truth { result == 0 }
 

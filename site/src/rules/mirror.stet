@@ -3,6 +3,7 @@ import ./feedback {
   Shape, any_reading_blurs, any_reading_catches, any_reading_digs, every_reading_misses,
   judge_center_and_width, verdict_of,
 }
+import ./hops { crossings, distance }
 import ./humps {
   Humps, Pair, are_fullest_humps, beads_at, dips_at, dips_within, has_two_humps, is_reading,
 }
@@ -17,7 +18,7 @@ spec fn are_alike(shape: Shape, other: Shape) -> Bool {
     :both_humps(_) => other is :both_humps(_)
     :false_valley(_) => other is :false_valley(_)
     :shifted(side) => other is :shifted(other_side) and other_side != side
-    :exact | :close | :too_wide | :too_narrow => other == shape
+    :exact | :close | :too_wide | :too_narrow | :different => other == shape
   }
 }
 
@@ -38,6 +39,10 @@ pub proof fn mirror_keeps_shape(guess: Pile, heap: Pile, guess_image: Pile, heap
   ) by {
     mirror_keeps_measures(guess, guess_image)
     mirror_keeps_measures(heap, heap_image)
+  }
+
+  prove distance(guess_image.counts, heap_image.counts) == distance(guess.counts, heap.counts) by {
+    mirror_keeps_score(guess, heap, guess_image, heap_image, bin_count)
   }
 
   mirror_keeps_verdicts(guess, heap, guess_image, heap_image)
@@ -145,6 +150,30 @@ proof fn mirror_keeps_measures(pile: Pile, image: Pile) {
   claim image.spread() == pile.spread()
 
   mirror_keeps_moments(pile, image, pile.center(), bin_count)
+}
+
+// As many beads cross each wall as cross the one opposite it in the mirror.
+proof fn mirror_keeps_score(
+  guess: Pile,
+  heap: Pile,
+  guess_image: Pile,
+  heap_image: Pile,
+  end: Int,
+) {
+  require mirrors(guess_image, guess) and mirrors(heap_image, heap) and 1 <= end <= bin_count
+  claim distance(guess_image.counts, heap_image.counts)
+    == crossings_before(guess, heap, end)
+      + crossings_before(guess_image, heap_image, bin_count + 1 - end)
+
+  if end > 1 {
+    mirror_keeps_score(guess, heap, guess_image, heap_image, end - 1)
+    mirror_keeps_beads(guess, guess_image, end - 1)
+    mirror_keeps_beads(heap, heap_image, end - 1)
+  }
+}
+
+spec fn crossings_before(guess: Pile, heap: Pile, end: Int) -> Int {
+  range_list(0, end).sum(wall => crossings(guess.counts, heap.counts, wall))
 }
 
 proof fn mirror_keeps_moments(pile: Pile, image: Pile, point: Int, end: Int) {

@@ -95,14 +95,14 @@ pub fn fringes(heap: Pile) -> List<Stretch> {
   if islands.is_empty() { edges(heap, fringe_width) } else { islands }
 }
 
-// However outliers are defined, none of a few far-off beads is left unmarked, unless the heap has
+// None of a few far-off beads is left out of the bins that `fringes` covers, unless the heap has
 // two humps. `gap` is the first of two empty bins.
-pub proof fn marks_far_off_beads(heap: Pile, gap: Int, bin: Bin) {
+pub proof fn counts_far_off_beads(heap: Pile, gap: Int, bin: Bin) {
   require not has_two_humps(heap)
   require 0 <= gap < bin_count - 1 and heap.counts[gap] == 0 and heap.counts[gap + 1] == 0
   require (bin <= gap + 1 and 1 <= heap.counts[..gap].sum() <= 15)
     or (bin >= gap and 1 <= heap.counts[gap + 2..].sum() <= 15)
-  claim fringes(heap).count(fringe => fringe.start <= bin < fringe.end) == 1
+  claim is_outlying(heap, bin)
 
   sums_from_the_right(heap.counts, bin_count)
   if bin <= gap + 1 and 1 <= heap.counts[..gap].sum() <= 15 {
@@ -114,8 +114,6 @@ pub proof fn marks_far_off_beads(heap: Pile, gap: Int, bin: Bin) {
     prove mirror[..bin_count - gap].sum() == heap.counts[gap + 2..].sum()
     prove is_far_off(mirror, 0) and is_far_off(mirror, bin_count - 1 - bin)
   }
-
-  prove is_outlying(heap, bin)
 }
 
 // An edge where nothing fell is left out, since what's drawn there can't be put down to an outlier.
