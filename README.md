@@ -119,6 +119,7 @@ From here on, "the sketch" means its 100 beads, and not the line that was drawn.
 - How beads fall, that each one flashes by in order, and which shapes the ramps tend to make.
 - Turning a pointer's stroke or the keys into heights, and that the keys can draw any pile.
 - That the curtain holds still while it's drawn on, and that Enter then lifts it. site/src/stage.tests tries nine sizes of window.
+- That the slot stays in view. site/src/viewport.tests tries about 30 sizes of window.
 - That the animation plays the counted hops, and that the canvas and the page show the right beads and figures, and tint the bins of a missed hump or of too deep a valley.
 - The exact verdict on the shape, with its side and its bins, against a slow model.
 - The rest of the wording, the ratings, how often each habit is counted, and the best total.
@@ -136,6 +137,7 @@ Nothing tests that the sound comes back after a phone suspends it. It's checked 
 ## Other rules
 
 - The beads wait while the tab is hidden, or the help or the record is open.
+- The whole slot stays in view while the beads fall, in any window of at least 320 by 220, even if it's zoomed or turned meanwhile, unless the player scrolls away. If the page had to scroll for that, it goes back when it's time to draw, unless the player has scrolled it since.
 - Drawing never moves the curtain, whether it's done with a pointer or the keys, so the same stroke gives the same sketch in any window. After any stroke that leaves a sketch, Enter lifts the curtain.
 - Each row of counts under the bins has a label, which covers no count. The marks for the real center and width stand out against any stack of beads.
 - At the end of a show, the buttons fill each of their rows.
@@ -149,6 +151,6 @@ Nothing tests that the sound comes back after a phone suspends it. It's checked 
 
 ## The code
 
-site/src/rules has the rules, with no vars or views, and site/src/paint draws the canvas. rules/mirror.stet is all proof, so nothing imports it. rules/record.stet says what the record keeps, rules/report.stet works out its figures, and ledger.stet shows them. game.stet has the state, memory.stet has what's saved, and the files beside them have the views, the keys and the sound. Every move goes through rules/play.stet, which holds a show and its round together. What would give a heap away is `internal` to the rules, or is limited in package.stet.
+site/src/rules has the rules, with no vars or views, and site/src/paint draws the canvas. rules/mirror.stet is all proof, so nothing imports it. rules/record.stet says what the record keeps, rules/report.stet works out its figures, and ledger.stet shows them. game.stet has the state, memory.stet has what's saved, and the files beside them have the views, the keys, the scrolling and the sound. Every move goes through rules/play.stet, which holds a show and its round together. What would give a heap away is `internal` to the rules, or is limited in package.stet.
 
 It uses Stet's look, icons, dialog, toasts, tooltips and shortcuts, and `data_table` for the record's kinds of board. The findings and the boards aren't `tabs`, since all three findings are read together, and a board can only be picked between rounds. The habits aren't a `data_table`, since they're three sentences with nothing to sort or filter. Stet has no part for a chart, so that's a list of bars.
