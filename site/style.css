@@ -130,9 +130,10 @@ strong { color: var(--chalk) }
 .tally { font-variant-numeric: tabular-nums }
 .tally progress { width: 100% }
 
-/* It takes the same room whatever it says, since a page that changes height can move the curtain. */
-.key-hint { display: grid; min-height: 1lh }
+/* A bin's count takes no room of its own, since a page that changes height can move the curtain. */
+.key-hint { display: grid; align-items: center }
 .key-hint span { grid-area: 1 / 1 }
+.key-hint .count { margin-block: -0.5lh }
 .key-hint .unseen { visibility: hidden }
 
 dialog { background: #132a31 }

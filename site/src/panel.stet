@@ -113,7 +113,7 @@ view Drawing() {
       "No mouse? ← and → pick a bin, and ↑ and ↓ change its height. Hold Shift for small steps."
     </span>
     if game.cursor is some(bin) {
-      <span>
+      <span class="count">
         "Bin {bin + 1} has {(game.guess?.counts[bin] else 0).with_noun("bead", "beads")}."
       </span>
     }
