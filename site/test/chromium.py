@@ -34,7 +34,8 @@ class Tab:
         self.wait_for(f"location.search == '?show={show}' && button('Drop the beads')")
 
     def run(self, code):
-        reply = call("Runtime.evaluate", self.session, expression=code, returnByValue=True)
+        reply = call("Runtime.evaluate", self.session,
+                     expression=code, returnByValue=True, awaitPromise=True)
         return reply.get("result", {}).get("value")
 
     def wait_for(self, condition):
