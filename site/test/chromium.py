@@ -49,14 +49,17 @@ class Tab:
         self.wait_for(f"button({label!r})")
         self.run(f"button({label!r}).click()")
 
+    def press(self, *keys):
+        for key in keys:
+            event = f"new KeyboardEvent('keydown', {{ key: {key!r}, bubbles: true }})"
+            self.run(f"document.querySelector('main').dispatchEvent({event})")
+
     # Puts all the beads in the middle bin, or in the one that these keys move to.
     def draw(self, *keys):
         time.sleep(0.5)
         self.click("Drop the beads")
         self.wait_for("document.querySelector('canvas.drawing')")
-        for key in [*keys, "ArrowUp"]:
-            event = f"new KeyboardEvent('keydown', {{ key: {key!r}, bubbles: true }})"
-            self.run(f"document.querySelector('main').dispatchEvent({event})")
+        self.press(*keys, "ArrowUp")
         time.sleep(0.5)
 
 

@@ -2,7 +2,7 @@
 """Plays the built site with forced colors, light and dark, which a page test can't turn on. What's
 legible is judged from the pixels of a screenshot, by WCAG's ratios of contrast.
 """
-import sys, time
+import base64, json, sys, time
 from chromium import Tab, call, run_in_browser
 
 BELL = [0, 0, 0, 4, 8, 12, 16, 20, 16, 12, 8, 4, 0, 0, 0, 0, 0]
@@ -14,13 +14,13 @@ const luminance = (color) => [0.2126, 0.7152, 0.0722].reduce((sum, weight, i) =>
 }, 0.05);
 const contrast = (a, b) => Math.max(luminance(a) / luminance(b), luminance(b) / luminance(a));
 
-window.faultsIn = async (screenshot, words, bars) => {
+window.faultsIn = async (screenshot) => {
   const bytes = Uint8Array.from(atob(screenshot), (letter) => letter.charCodeAt(0));
   const picture = await createImageBitmap(new Blob([bytes]));
   const pen = new OffscreenCanvas(picture.width, picture.height).getContext("2d");
   pen.drawImage(picture, 0, 0);
-  const pixelsIn = ({ x, y, width, height }) => new Uint32Array(
-    pen.getImageData(...[x, y, width, height].map((n) => n * devicePixelRatio)).data.buffer);
+  const pixelsIn = ({ x, y, width, height }) =>
+    new Uint32Array(pen.getImageData(x, y, width, height).data.buffer);
   const colorsIn = (box) => {
     const counts = new Map();
     for (const pixel of pixelsIn(box)) counts.set(pixel, (counts.get(pixel) ?? 0) + 1);
@@ -34,7 +34,7 @@ window.faultsIn = async (screenshot, words, bars) => {
   const check = (name, ratio, least) => ratio >= least || faults.push(`${name}: ${ratio.toFixed(1)} to 1`);
 
   // Words stand on the commonest color in their box.
-  for (const node of shown(words).flatMap((element) => [...element.childNodes])) {
+  for (const node of shown("*").flatMap((element) => [...element.childNodes])) {
     if (node.nodeType != Node.TEXT_NODE || !/\\w/.test(node.data)) continue;
     const range = new Range();
     range.selectNode(node);
@@ -42,49 +42,95 @@ window.faultsIn = async (screenshot, words, bars) => {
     check(`"${node.data}"`, Math.max(1, ...inks.map((ink) => contrast(ink, ground))), 4.5);
   }
 
-  // A bar's commonest color has to differ from that at the top of what holds it.
-  for (const bar of shown(bars)) {
-    const { x, y, width } = bar.parentElement.getBoundingClientRect();
-    const [ground] = colorsIn({ x, y: y + 3, width, height: 1 });
-    check(`The bar ${bar.outerHTML}`, contrast(colorsIn(bar.getBoundingClientRect())[0], ground), 3);
+  // A bar has to stand out over at least this share of its box.
+  const bars = { ".chart i": 0.8, ".pips .slipped": 0.6, progress: 0.5, ".heap": 0.1 };
+  for (const [selector, share] of Object.entries(bars)) {
+    for (const bar of shown(selector)) {
+      const [ground] = colorsIn(bar.closest("svg, .panel, dialog").getBoundingClientRect());
+      const ratios = [...pixelsIn(bar.getBoundingClientRect())].map((ink) => contrast(ink, ground));
+      check(selector, ratios.sort((a, b) => b - a)[Math.floor(share * ratios.length)], 3);
+    }
+  }
+
+  // What's picked, and nothing else, has enough of the theme's highlight to frame it twice over.
+  const [highlight] = colorsIn(swatch.getBoundingClientRect());
+  for (const choice of shown("[aria-pressed], [aria-current]")) {
+    const box = choice.getBoundingClientRect();
+    const lit = pixelsIn(box).filter((ink) => contrast(ink, highlight) < 1.02).length;
+    const looksPicked = lit > 4 * (box.width + box.height);
+    if (looksPicked != choice.matches("[aria-pressed=true], [aria-current=true]")) {
+      faults.push(`"${choice.textContent}" ${looksPicked ? "looks" : "doesn't look"} picked`);
+    }
   }
 
   return faults;
 };
+
+const swatch = document.createElement("div");
+swatch.style.cssText = "position: fixed; inset: 0 auto auto 0; padding: 4px; background: Highlight";
+addEventListener("load", () => document.documentElement.append(swatch));
+
+// The game stands still while this is true.
+window.isHeld = () => false;
+const request = requestAnimationFrame;
+window.requestAnimationFrame = (frame) => request((time) =>
+  isHeld() ? setTimeout(requestAnimationFrame, 100, frame) : frame(time));
 """
 
 faults = []
 
 
-def inspect(tab, where, words, bars):
-    time.sleep(0.5)
-    screenshot = call("Page.captureScreenshot", tab.session)["data"]
-    found = tab.run(f"faultsIn({screenshot!r}, {words!r}, {bars!r})")
-    faults.extend(f"{where}: {fault}" for fault in found)
-
-
 def play(scheme):
+    def inspect(screen, condition):
+        tab.wait_for(condition)
+        time.sleep(0.5)
+        screenshot = call("Page.captureScreenshot", tab.session)["data"]
+        found = tab.run(f"faultsIn({screenshot!r})")
+        faults.extend(f"{scheme}, {screen}: {fault}" for fault in found)
+
     tab = Tab(2, INSPECTOR)
     features = {"forced-colors": "active", "prefers-color-scheme": scheme}
     call("Emulation.setEmulatedMedia", tab.session,
          features=[{"name": name, "value": value} for name, value in features.items()])
     call("Emulation.setDeviceMetricsOverride", tab.session,
-         width=1100, height=800, deviceScaleFactor=2, mobile=False)
+         width=1100, height=900, deviceScaleFactor=1, mobile=False)
+
+    tab.click("Quick")
+    inspect("the start", "button('Drop the beads')")
+    tab.run("isHeld = () => document.querySelector('progress')?.value >= 70")
+    tab.click("Drop the beads")
+    inspect("the fall", "isHeld()")
+    tab.run("isHeld = () => button('Skip ahead')")
+    inspect("the blank curtain", "document.querySelector('canvas.drawing')")
 
     # Each step of the up key is four beads of the bell.
-    keys = ["ArrowLeft"] * 5
+    tab.press(*["ArrowLeft"] * 5)
     for count in BELL[3:12]:
-        keys += ["ArrowUp"] * (count // 4) + ["ArrowRight"]
-    tab.draw(*keys[:-2])
+        tab.press(*["ArrowUp"] * (count // 4), "ArrowRight")
     tab.click("Lift the curtain")
-    tab.wait_for("button('Next board') && button('Board 1, 236 hops')")
-    for finding in range(3):
+    inspect("the hops", "isHeld()")
+    tab.click("Skip ahead")
+    tab.wait_for("button('Board 1, 236 hops')")
+    for finding in [0, 1, 2]:
         tab.run(f"document.querySelectorAll('.finding')[{finding}].click()")
-        inspect(tab, f"{scheme}, finding {finding + 1}", ".finding *, .caption", ".chart i")
+        inspect(f"finding {finding + 1}", "button('Next board')")
 
     tab.click("Your record")
-    tab.wait_for("document.querySelectorAll('.chart i').length == 1")
-    inspect(tab, f"{scheme}, the record", "*", ".chart i")
+    inspect("the record", "document.querySelectorAll('.chart i').length == 1")
+    bar = tab.run("document.querySelector('.chart i').getBoundingClientRect().toJSON()")
+    call("Input.dispatchMouseEvent", tab.session, type="mouseMoved", x=bar["x"] + 5, y=bar["y"] + 5)
+    inspect("a bar under the mouse", "document.querySelector('.chart li:hover')")
+    tab.click("Clear the record")
+    inspect("the question", "button('Keep it')")
+
+    progress = json.dumps({"show": 2, "guesses": [base64.b64encode(bytes(BELL)).decode()] * 5})
+    tab.run(f"sessionStorage.setItem('progress', {progress!r}), location.search = '?show=2&beat=900'")
+    inspect("the end of a show", "button('Five new boards') && document.querySelector('.slipped')")
+    for board in ["Board 2, 324 hops", "Board 5, 409 hops"]:
+        tab.click(board)
+        inspect(board, "button('See your total')")
+    tab.click("How it works")
+    inspect("the help", "button('Back to the game')")
     call("Page.close", tab.session)
 
 
