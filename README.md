@@ -129,6 +129,7 @@ From here on, "the sketch" means its 100 beads, and not the line that was drawn.
 - That tabs share the record and lose none of it, and what happens when it's damaged, cleared or can't be saved. site/test/tabs.py lifts curtains at the same moment in real tabs, and plays on from a page that Back has really restored.
 - That the record is shut while the beads hop, and shows nothing of a board before its lift.
 - The labels of the counts, and the dark rims that set the marks off from the beads.
+- High contrast. site/test/contrast.py measures the words, the bars and what's picked in screenshots of each screen, apart from the canvas. It uses Chromium's imitation of a contrast theme, and not Windows itself.
 - That a tip leaves "Next board" in view in a short window, and that the buttons at the end of a show fill their rows.
 - Pausing, storage, links and the fit on a phone.
 
@@ -139,6 +140,7 @@ Nothing tests that the sound comes back after a phone suspends it. It's checked 
 - The beads wait while the tab is hidden, or the help or the record is open.
 - The whole slot stays in view while the beads fall, in any window of at least 320 by 220, even if it's zoomed or turned meanwhile, unless the player scrolls away. If the page had to scroll for that, it goes back when it's time to draw, unless the player has scrolled it since.
 - Drawing never moves the curtain, whether it's done with a pointer or the keys, so the same stroke gives the same sketch in any window. After any stroke that leaves a sketch, Enter lifts the curtain.
+- With forced colors, as in a light or a dark contrast theme, every word and bar is legible, and the picked finding, pace and board have the theme's highlight. The cabinet and the miniature heaps keep their own colors.
 - Each row of counts under the bins has a label, which covers no count. The marks for the real center and width stand out against any stack of beads.
 - At the end of a show, the buttons fill each of their rows.
 - Turning the sound off lets a bead's note, or the curtain's flourish, finish if it has begun.

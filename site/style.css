@@ -159,3 +159,11 @@ dialog { background: #132a31 }
   h1 { font-size: 1.5rem }
   h1 small { font-size: 0.6em }
 }
+
+/* A contrast theme paints over every background that isn't one of its own colors. */
+@media (forced-colors: active) {
+  .actions button:disabled { opacity: 1 }
+  .tally progress { outline: 1px solid CanvasText }
+  .tally progress::-webkit-progress-value { background: CanvasText }
+  .tally progress::-moz-progress-bar { background: CanvasText }
+}

@@ -15,6 +15,10 @@
 .pips i { width: 0.7rem; height: 0.7rem; border: 1px solid var(--mist); border-radius: 50% }
 .pips .slipped { border-color: var(--coral); background: var(--coral) }
 
+@media (forced-colors: active) {
+  .pips .slipped { background: CanvasText }
+}
+
 /* The main button has a row to itself, and the others stretch to fill theirs. */
 .actions button { flex: auto }
 .actions .primary { flex-basis: 100% }

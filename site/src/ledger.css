@@ -28,3 +28,8 @@ h2:focus { outline: none }
 
 footer { display: flex; flex-wrap: wrap; gap: 0.5rem }
 footer .primary { flex: 1 }
+
+@media (forced-colors: active) {
+  .chart i { background: CanvasText }
+  .chart li:hover i { background: Highlight }
+}

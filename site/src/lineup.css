@@ -26,3 +26,10 @@ button:enabled:hover svg { border-color: var(--chalk) }
 .heap { fill: var(--amber) }
 .guess { fill: none; stroke: var(--sky); stroke-width: 1.5; vector-effect: non-scaling-stroke }
 .caption { min-height: 1lh; color: var(--mist); font-size: 0.75rem; white-space: nowrap }
+
+/* Stet's look fills the picked board with the theme's highlight. */
+@media (forced-colors: active) {
+  .veil, .caption { forced-color-adjust: none; color: CanvasText }
+  .veil { border-color: currentColor; background: none; opacity: 1 }
+  [aria-current="true"] :is(.veil, .caption) { border-color: currentColor; color: HighlightText }
+}

@@ -21,3 +21,9 @@
 /* It has no box, so that it isn't taken for a fourth finding to pick. */
 .tip { color: var(--chalk); font-size: 0.9375rem; line-height: 1.35 }
 .tip strong { color: var(--amber) }
+
+/* Picking changes only the frame, so the words keep the theme's own colors. */
+@media (forced-colors: active) {
+  .finding { forced-color-adjust: auto }
+  .finding[aria-pressed="true"] { padding: calc(0.65rem - 3px) calc(0.8rem - 3px); border: 4px solid Highlight }
+}

@@ -31,7 +31,8 @@ window.faultsIn = async (screenshot) => {
   const shown = (selector) => [...front.querySelectorAll(selector)].filter((element) =>
     element.checkVisibility({ visibilityProperty: true }) && !element.closest(".sr-only"));
   const faults = [];
-  const check = (name, ratio, least) => ratio >= least || faults.push(`${name}: ${ratio.toFixed(1)} to 1`);
+  const check = (name, ratio, least) =>
+    ratio >= least || faults.push(`${name}: ${ratio.toFixed(1)} to 1`);
 
   // Words stand on the commonest color in their box.
   for (const node of shown("*").flatMap((element) => [...element.childNodes])) {
@@ -84,9 +85,17 @@ def play(scheme):
     def inspect(screen, condition):
         tab.wait_for(condition)
         time.sleep(0.5)
+        tab.wait_for("document.getAnimations().every((fade) => fade.playState != 'running')")
         screenshot = call("Page.captureScreenshot", tab.session)["data"]
         found = tab.run(f"faultsIn({screenshot!r})")
         faults.extend(f"{scheme}, {screen}: {fault}" for fault in found)
+
+    # A mouse stays over what it has just picked.
+    def hover(selector):
+        tab.wait_for(f"document.querySelector({selector!r})")
+        box = tab.run(f"document.querySelector({selector!r}).getBoundingClientRect().toJSON()")
+        x, y = box["x"] + box["width"] / 2, box["y"] + box["height"] / 2
+        call("Input.dispatchMouseEvent", tab.session, type="mouseMoved", x=x, y=y)
 
     tab = Tab(2, INSPECTOR)
     features = {"forced-colors": "active", "prefers-color-scheme": scheme}
@@ -96,6 +105,7 @@ def play(scheme):
          width=1100, height=900, deviceScaleFactor=1, mobile=False)
 
     tab.click("Quick")
+    hover(".pace button:last-child")
     inspect("the start", "button('Drop the beads')")
     tab.run("isHeld = () => document.querySelector('progress')?.value >= 70")
     tab.click("Drop the beads")
@@ -111,21 +121,27 @@ def play(scheme):
     inspect("the hops", "isHeld()")
     tab.click("Skip ahead")
     tab.wait_for("button('Board 1, 236 hops')")
+    hover(".finding")
     for finding in [0, 1, 2]:
         tab.run(f"document.querySelectorAll('.finding')[{finding}].click()")
         inspect(f"finding {finding + 1}", "button('Next board')")
 
+    hover("h1")
     tab.click("Your record")
     inspect("the record", "document.querySelectorAll('.chart i').length == 1")
-    bar = tab.run("document.querySelector('.chart i').getBoundingClientRect().toJSON()")
-    call("Input.dispatchMouseEvent", tab.session, type="mouseMoved", x=bar["x"] + 5, y=bar["y"] + 5)
-    inspect("a bar under the mouse", "document.querySelector('.chart li:hover')")
+    tooltip = "document.querySelector('[role=tooltip]')?.checkVisibility()"
+    hover(".chart i")
+    inspect("a bar under the mouse", tooltip)
+    hover("h1")
+    tab.wait_for(f"!{tooltip}")
     tab.click("Clear the record")
     inspect("the question", "button('Keep it')")
 
     progress = json.dumps({"show": 2, "guesses": [base64.b64encode(bytes(BELL)).decode()] * 5})
-    tab.run(f"sessionStorage.setItem('progress', {progress!r}), location.search = '?show=2&beat=900'")
+    tab.run(f"sessionStorage.setItem('progress', {progress!r})")
+    tab.run("location.search = '?show=2&beat=900'")
     inspect("the end of a show", "button('Five new boards') && document.querySelector('.slipped')")
+    hover("nav button:nth-child(2)")
     for board in ["Board 2, 324 hops", "Board 5, 409 hops"]:
         tab.click(board)
         inspect(board, "button('See your total')")
