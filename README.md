@@ -16,10 +16,6 @@ A show is five boards. At the end you see your habits, and can copy a link that 
 
 It's written in Stet, whose pages are experimental. It has only been tried in Chromium.
 
-## An open question
-
-**What should the tip say on a Roof whose heap has no second hump?** About one Roof in 36 lands that way, such as board 2 of show 61. The tip that was asked for begins "This heap's second hump is easy to miss", but SPEC.md lets feedback mention a missed second hump only if the pile has one. SPEC.md's rule is kept, so such a board gets only the tip's second sentence.
-
 ## How the shape is judged
 
 A *reading* of a pile picks one of its deepest valleys, and one of the fullest pairs of bins on each side of it. Where there are ties, every reading counts. A reading of the heap says the first of these that fits, if any does:
@@ -70,6 +66,7 @@ The browser keeps one record, which all tabs share.
 - It opens from beside the help button and from the end of a show, but not between the lift and the verdict.
 - It shows the number of boards, their average and its rating, a chart of the scores, and each kind of board, with the highest average first and ties in alphabetical order. From 20 boards on, it compares the latest ten with the ten before. Every average is rounded up to a whole hop.
 - It counts the three habits as a show does. With under 15 chances it's "Too soon to tell". Otherwise it's "A habit" if it happened on at least two fifths of them, and "Not a habit" if it didn't. One with no chances isn't mentioned.
+- Sketches that are far off can earn "A habit" by luck. One sketch, drawn every time, did so in 70 of 100 full records.
 - "Clear the record" asks first, and empties it for every tab. The settings, the best total and every show's guesses stay.
 
 ## The rules, and what's proved
