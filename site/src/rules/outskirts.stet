@@ -105,15 +105,7 @@ pub proof fn counts_far_off_beads(heap: Pile, gap: Int, bin: Bin) {
   claim is_outlying(heap, bin)
 
   sums_from_the_right(heap.counts, bin_count)
-  if bin <= gap + 1 and 1 <= heap.counts[..gap].sum() <= 15 {
-    prove heap.counts[..gap + 2].sum() == heap.counts[..gap].sum()
-    prove is_far_off(heap.counts, 0) and is_far_off(heap.counts, bin)
-  } else {
-    spec mirror = heap.counts.reversed()
-    prove mirror[bin_count - 2 - gap] == 0 and mirror[bin_count - 1 - gap] == 0
-    prove mirror[..bin_count - gap].sum() == heap.counts[gap + 2..].sum()
-    prove is_far_off(mirror, 0) and is_far_off(mirror, bin_count - 1 - bin)
-  }
+  prove heap.counts.reversed()[..bin_count - gap].sum() == heap.counts[gap + 2..].sum()
 }
 
 // An edge where nothing fell is left out, since what's drawn there can't be put down to an outlier.
