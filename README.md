@@ -116,7 +116,7 @@ From here on, "the sketch" means its 100 beads, and not the line that was drawn.
 - How beads fall, that each one flashes by in order, and which shapes the ramps tend to make.
 - Turning a pointer's stroke or the keys into heights, and that the keys can draw any pile.
 - That the curtain holds still while it's drawn on, and that Enter then lifts it. site/src/stage.tests tries nine sizes of window.
-- That the slot stays in view. site/src/viewport.tests tries about 30 sizes of window.
+- That the slot stays in view. site/src/viewport.tests tries over 20 sizes of window.
 - That the animation plays the counted hops, and that the canvas and the page show the right beads and figures, and tint the bins of a missed hump or of too deep a valley.
 - The exact verdict on the shape, with its side and its bins, against a slow model.
 - The rest of the wording, the ratings, how often each habit is counted, and the best total.
