@@ -1,6 +1,6 @@
 import test_tabs { BrowserTab, becomes_true, css, wait }
 import ./player {
-  bin_x, color_at, draw, is_amber, open_game, painted_beads, play_board, watch_beads,
+  bell_line, bin_x, color_at, draw, is_amber, open_game, painted_beads, play_board, watch_beads,
 }
 import ./rules/samples { landings_of, pile_at }
 
@@ -69,7 +69,7 @@ test "the curtain lifts, and the hops are counted as they turn the sketch into t
   set_time_limit(120s)
   tab = open_game("/?show=1")
   watch_beads(tab)
-  draw(tab, [(2, 0), (7, 85), (12, 0)])
+  draw(tab, bell_line)
   tab.click("Lift the curtain")
   expect tab.texts(css(".score")) == ["0 hops"]
 

@@ -1,10 +1,10 @@
 import test_tabs { becomes_true, css, wait }
 import ./player {
-  color_at, draw, is_amber, is_blue, open_game, play_board, read_record, resume_with, save_entries,
+  bell_line, color_at, draw, is_amber, is_blue, open_game, play_board, read_record, resume_with,
+  save_entries,
 }
 import ./rules/pile { Pile }
-import ./rules/record { entry_for }
-import ./rules/samples { landings_of, pile_at }
+import ./rules/samples { bell, bell_guesses, entry_for, landings_of, pile_at }
 
 with test_tabs
 
@@ -12,7 +12,7 @@ test "the same bell is drawn for all five boards, and the scores are added up" {
   set_time_limit(5m)
   tab = open_game("/?show=1")
   for board in 1..=5 {
-    play_board(tab, [(2, 0), (7, 85), (12, 0)])
+    play_board(tab, bell_line)
     tab.click(if board < 5 { "Next board" } else { "See your total" })
     wait(1s)
   }
@@ -35,10 +35,8 @@ test "the same bell is drawn for all five boards, and the scores are added up" {
   expect tab.texts(css("nav button")) == ["1", "2", "3", "4", "5"]
 }
 
-fn bell() -> Pile { pile_at(3, [4, 8, 12, 16, 20, 16, 12, 8, 4]) }
-
 test "a challenge is settled at the end, and can be passed on" {
-  tab = resume_with(List.filled(5, bell().to_bytes()), "/?show=1&beat=900")
+  tab = resume_with(bell_guesses(5), "/?show=1&beat=900")
   expect tab.is_visible("You beat your friend's 900.")
   tab.visit("/?show=1&beat=899")
   expect tab.is_visible("You tied with your friend.")
@@ -90,7 +88,7 @@ test "a different shape is a fault that marks both centers, and isn't counted as
 }
 
 test "a link to another show starts from its first board" {
-  tab = resume_with([bell().to_bytes()], "/")
+  tab = resume_with(bell_guesses(1), "/")
   expect tab.is_visible("Board 2 of 5")
   tab.visit("/?show=2&beat=250")
   expect tab.is_visible("A friend took 250 hops over these five boards. Can you beat that?")
@@ -103,15 +101,15 @@ test "a damaged guess or a garbled link is ignored" {
 }
 
 test "a friend's total isn't set against a show that their link doesn't name" {
-  tab = resume_with([bell().to_bytes()], each("/?show=x&beat=250", "/?beat=250"))
+  tab = resume_with(bell_guesses(1), each("/?show=x&beat=250", "/?beat=250"))
   expect tab.is_visible("Board 2 of 5") and tab.count(css(".challenge")) == 0
 }
 
 test "a worse total doesn't replace the best one" {
   set_time_limit(120s)
-  tab = resume_with(List.filled(4, bell().to_bytes()), "/")
+  tab = resume_with(bell_guesses(4), "/")
   tab.store(:local, "player", `{"best_total": 898}`)
-  play_board(tab, [(2, 0), (7, 85), (12, 0)])
+  play_board(tab, bell_line)
   tab.click("See your total")
   expect tab.has_text(css(".summary"), "Your best is 898.")
 }
@@ -119,11 +117,11 @@ test "a worse total doesn't replace the best one" {
 // The bell scores 513 on the first four boards, and 386 on the last.
 test "two tabs keep their own guesses, and share the better of their totals" {
   set_time_limit(5m)
-  tabs = List.filled_by(2, _ => resume_with(List.filled(4, bell().to_bytes()), "/"))
+  tabs = List.filled_by(2, _ => resume_with(bell_guesses(4), "/"))
   for tab in tabs { tab.click("Drop the beads") }
   expect becomes_true(60s, () => tabs.all(tab => tab.is_visible("Now draw the heap")))
   draw(tabs[0], [(0, 100)])
-  draw(tabs[1], [(2, 0), (7, 85), (12, 0)])
+  draw(tabs[1], bell_line)
   for tab in tabs { tab.click("Lift the curtain") }
   for tab in tabs { tab.reload() }
   expect tabs[0].has_text(css(".summary"), "Your best is 899.")
@@ -132,14 +130,14 @@ test "two tabs keep their own guesses, and share the better of their totals" {
 
 // A test can't serve the page from a folder, so a name at the top of the site stands in for one.
 test "five new boards drop the link's query, and keep the page's path" {
-  tab = resume_with(List.filled(5, bell().to_bytes()), "/heap?show=1&beat=900")
+  tab = resume_with(bell_guesses(5), "/heap?show=1&beat=900")
   tab.click("Five new boards")
   expect tab.address() == "/heap"
 }
 
 test "each row of buttons reaches both edges of the list of habits" {
   set_time_limit(120s)
-  tab = resume_with(List.filled(5, bell().to_bytes()), "/")
+  tab = resume_with(bell_guesses(5), "/")
   for (width, height) in [(1280, 912), (1280, 660), (800, 600), (390, 800), (340, 620)] {
     tab.resize(width, height)
     (habits, buttons) =

@@ -2,7 +2,7 @@
 // look alike, apart from the bead in the slot.
 import json
 import test_tabs { BrowserTab, TestColor, becomes_true, css, open_blank_tab, wait }
-import ./player { bin_x, color_at, draw }
+import ./player { bell_line, bin_x, color_at, draw }
 import ./rules/pile { Pile }
 import ./rules/samples { landings_of }
 
@@ -53,7 +53,7 @@ fn sights_of(show: Int) -> List<Sight> {
   expect becomes_true(60s, () => tab.is_visible("Now draw the heap"))
   sights.push(look(tab, :blank))
 
-  draw(tab, [(2, 0), (7, 85), (12, 0)])
+  draw(tab, bell_line)
   tab.press("up")
   sights.push(look(tab, :drawn))
 

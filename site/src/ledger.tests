@@ -1,15 +1,13 @@
 import json
 import test_tabs { BrowserTab, becomes_true, css, wait }
 import ./player {
-  draw, open_game, play_board, play_exactly, read_record, record_button, resume_with, save_entries,
-  watch_beads,
+  bell_line, draw, open_game, play_board, play_exactly, read_record, record_button, resume_with,
+  save_entries, watch_beads,
 }
-import ./rules/record { bell, bells, entry_for }
-import ./rules/samples { pile_at }
+import ./rules/samples { bell_entries, bell_guesses, entry_for, pile_at }
 
 with test_tabs
 
-const bell_line = [(2, 0), (7, 85), (12, 0)]
 const first_heap = [2, 8, 15, 22, 19, 16, 8, 8, 2]
 const invitation = "Your record Play a board to start your record. Back to the game"
 const notice = "Your changes couldn't be saved on this device."
@@ -62,8 +60,8 @@ test "three tabs share one record, which a replay doesn't change, and which outl
 
 test "a replay still counts toward its show and the best total" {
   set_time_limit(5m)
-  tab = resume_with(List.filled(4, bell().to_bytes()), "/")
-  save_entries(tab, bells(5))
+  tab = resume_with(bell_guesses(4), "/")
+  save_entries(tab, bell_entries(5))
   play_exactly(tab, 8, [2, 11, 23, 36, 20, 7, 1])
   tab.click("See your total")
   expect tab.texts(css(".score")) == ["513 hops"]
@@ -73,7 +71,7 @@ test "a replay still counts toward its show and the best total" {
 }
 
 test "guesses that a tab already had don't enter, even when they're looked at again" {
-  tab = resume_with(List.filled(5, bell().to_bytes()), "/")
+  tab = resume_with(bell_guesses(5), "/")
   tab.click("Board 1, 28 hops")
   expect is_record_empty(tab)
 }
@@ -81,8 +79,8 @@ test "guesses that a tab already had don't enter, even when they're looked at ag
 test "a damaged entry is skipped, and the rest stay" {
   set_time_limit(5m)
   tab = open_game("/")
-  save_entries(tab, bells(3))
-  good = json.encode(bells(3)[1])
+  save_entries(tab, bell_entries(3))
+  good = json.encode(bell_entries(3)[1])
   damaged = each(
     "",
     "[1]",
@@ -97,7 +95,7 @@ test "a damaged entry is skipped, and the rest stay" {
 
 test "an unreadable record counts as empty, and costs nothing else" {
   set_time_limit(5m)
-  tab = resume_with(List.filled(4, bell().to_bytes()), "/")
+  tab = resume_with(bell_guesses(4), "/")
   tab.store(:local, "player", `{"is_muted": true, "best_total": 300}`)
   tab.store_file("record/0", [0xff, 0xfe, 0])
   tab.reload()
@@ -129,7 +127,7 @@ test "a board that couldn't be saved gets the notice, and never replaces another
 test "a board that couldn't be saved pushes none out" {
   set_time_limit(5m)
   tab = open_game("/?show=21")
-  save_entries(tab, bells(100))
+  save_entries(tab, bell_entries(100))
   tab.set_storage_full(true)
   play_board(tab, bell_line)
   expect read_record(tab) == ["100 boards", "243 hops"] and tab.stored_file("record/0") is not none
@@ -137,7 +135,7 @@ test "a board that couldn't be saved pushes none out" {
 
 test "two boards are shown with their average, their kinds and no word of a hump" {
   tab = open_game("/")
-  save_entries(tab, bells(2))
+  save_entries(tab, bell_entries(2))
   tab.click("Your record")
   expect tab.texts(css(".overview p"))
     == ["2 boards, with an average of 55 hops", "A good likeness"]
@@ -156,10 +154,10 @@ test "two boards are shown with their average, their kinds and no word of a hump
 test "the twentieth board brings the sentence on the latest ten, even while the record is open" {
   set_time_limit(120s)
   tab = open_game("/")
-  save_entries(tab, bells(19))
+  save_entries(tab, bell_entries(19))
   tab.click("Your record")
   expect tab.count(css(".chart li")) == 19 and tab.count(css(".trend")) == 0
-  save_entries(tab, bells(20)[19..])
+  save_entries(tab, bell_entries(20)[19..])
   expect tab.texts(css(".trend"))
     == ["Your latest ten boards averaged 259 hops, against 238 for the ten before."]
   expect tab.texts(css(".kinds tbody tr")) == [
@@ -178,7 +176,7 @@ fn chart_ends(tab: BrowserTab) -> List<Text> {
 test "a new board pushes out the oldest, which is new if it's played again" {
   set_time_limit(10m)
   tab = open_game("/?show=21")
-  save_entries(tab, bells(100))
+  save_entries(tab, bell_entries(100))
   play_board(tab, bell_line)
   expect read_record(tab) == ["100 boards", "245 hops"]
     and chart_ends(tab) == ["82 hops", "173 hops"]
@@ -195,7 +193,7 @@ test "a new board pushes out the oldest, which is new if it's played again" {
 test "a full record fits a phone's width, and opens at its top" {
   set_time_limit(120s)
   tab = open_game("/")
-  save_entries(tab, bells(100))
+  save_entries(tab, bell_entries(100))
   tab.resize(320, 560)
   tab.click("Your record")
   box = tab.bounding_box(css("dialog"))
@@ -212,8 +210,8 @@ test "a record of one perfect score has a chart too" {
 
 test "clearing asks first, empties the record for every tab, and leaves all else" {
   set_time_limit(5m)
-  tab = resume_with(List.filled(4, bell().to_bytes()), "/")
-  save_entries(tab, bells(4))
+  tab = resume_with(bell_guesses(4), "/")
+  save_entries(tab, bell_entries(4))
   tab.store_file("record/damaged", "?".bytes)
   tab.click("Turn sound off")
   play_board(tab, bell_line)

@@ -1,5 +1,5 @@
 import test_tabs { css, wait }
-import ./player { draw, open_game, watch_beads }
+import ./player { bell_line, draw, open_game, watch_beads }
 
 with test_tabs
 
@@ -7,7 +7,7 @@ test "a double click takes one step, and an earlier board can be revisited betwe
   set_time_limit(120s)
   tab = open_game("/?show=1")
   watch_beads(tab)
-  draw(tab, [(2, 0), (7, 85), (12, 0)])
+  draw(tab, bell_line)
   for _ in 0..2 { tab.press("enter") }
   expect tab.is_visible("Skip ahead") and tab.is_disabled("Board 1, not played")
   wait(1s)

@@ -1,15 +1,13 @@
 import json
 import test_tabs { BrowserTab, css }
 import ./player { draw, play_board, resume_with, save_guesses, watch_beads }
-import ./rules/samples { pile_at }
+import ./rules/samples { bell_guesses }
 
 with test_tabs
 
-fn bell() -> List<u8> { pile_at(3, [4, 8, 12, 16, 20, 16, 12, 8, 4]).to_bytes() }
-
 test "playing a friend's link doesn't erase the show that the tab had under way" {
   set_time_limit(120s)
-  tab = resume_with(List.filled(3, bell()), "/")
+  tab = resume_with(bell_guesses(3), "/")
   tab.visit("/?show=2&beat=250")
   play_board(tab, [(16, 100)])
   tab.back()
@@ -24,8 +22,8 @@ test "playing a friend's link doesn't erase the show that the tab had under way"
 fn restore(tab: BrowserTab) { tab.store(:local, "progress", "") }
 
 test "a page that Back restores doesn't offer a second guess at a board" {
-  tab = resume_with([bell()], "/")
-  save_guesses(tab, List.filled(2, bell()))
+  tab = resume_with(bell_guesses(1), "/")
+  save_guesses(tab, bell_guesses(2))
   restore(tab)
   expect tab.texts(css("nav button")) == ["28 hops", "82 hops", "3", "4", "5"]
   expect tab.is_visible("Board 3 of 5")
@@ -36,7 +34,7 @@ type Meanwhile = one_more_guess | finished | new_show
 
 test "wherever a page was left, and whatever was played since, it comes back as a reload would" {
   set_time_limit(10m)
-  tab = resume_with([bell()], "/")
+  tab = resume_with(bell_guesses(1), "/")
   match each(Leaving.all) {
     :ready => {}
     :reviewing => tab.click("Board 1, 28 hops")
@@ -47,10 +45,10 @@ test "wherever a page was left, and whatever was played since, it comes back as 
   }
 
   match each(Meanwhile.all) {
-    :one_more_guess => save_guesses(tab, List.filled(2, bell()))
-    :finished => save_guesses(tab, List.filled(5, bell()))
+    :one_more_guess => save_guesses(tab, bell_guesses(2))
+    :finished => save_guesses(tab, bell_guesses(5))
     :new_show =>
-      tab.store(:session, "progress", json.fill(`{"show": 2, "others": [[1, ?]]}`, [bell()]))
+      tab.store(:session, "progress", json.fill(`{"show": 2, "others": [[1, ?]]}`, bell_guesses(1)))
   }
 
   restore(tab)

@@ -70,6 +70,9 @@ pub fn watch_beads(tab: BrowserTab) {
   expect becomes_true(60s, () => tab.is_visible("Now draw the heap"))
 }
 
+// The outline that makes the bell of rules/samples.tests.
+pub const bell_line = [(2, 0), (7, 85), (12, 0)]
+
 // Drags through these bins, at heights in pixels above the floor.
 pub fn draw(tab: BrowserTab, outline: [(Int, Int)]) {
   for index, (bin, height) in outline {

@@ -1,8 +1,8 @@
 import test_tabs { BrowserTab, becomes_true, css, wait }
 import ./player {
-  bin_x, draw, is_blue, open_game, open_window, painted_beads, resume_with, watch_beads,
+  bell_line, bin_x, draw, is_blue, open_game, open_window, painted_beads, resume_with, watch_beads,
 }
-import ./rules/samples { pile_at }
+import ./rules/samples { bell, pile_at }
 
 with test_tabs
 
@@ -16,8 +16,8 @@ test "a line is filled with a hundred beads, and can be touched up or wiped" {
   set_time_limit(120s)
   tab = ready_to_draw()
   expect tab.is_disabled("Lift the curtain")
-  draw(tab, [(2, 0), (7, 85), (12, 0)])
-  expect painted_beads(tab, is_blue) == pile_at(3, [4, 8, 12, 16, 20, 16, 12, 8, 4]).counts
+  draw(tab, bell_line)
+  expect painted_beads(tab, is_blue) == bell().counts
   expect tab.is_enabled("Lift the curtain")
 
   draw(tab, [(7, -10)])

@@ -1,10 +1,10 @@
 import test_tabs { BrowserTab, becomes_true, css, wait }
-import ./player { draw, open_game, play_board, play_exactly, read_record, resume_with, watch_beads }
-import ./rules/record { bell }
+import ./player {
+  bell_line, draw, open_game, play_board, play_exactly, read_record, resume_with, watch_beads,
+}
+import ./rules/samples { bell_guesses }
 
 with test_tabs
-
-const bell_line = [(2, 0), (7, 85), (12, 0)]
 
 const slide_tip =
   "Tip: Find the spot where most beads pass, and let the heap fall away evenly from there."
@@ -26,10 +26,6 @@ fn has_no_tip(tab: BrowserTab) -> Bool { not tab.screen().contains("Tip:") }
 fn score_and_tips(tab: BrowserTab) -> List<Text> { tab.texts(css(".score, .tip")) }
 
 fn bring_back(tab: BrowserTab, board: Int) { tab.click(css("nav button:nth-child({board})")) }
-
-fn resume_bells(count: Int, show: Int) -> BrowserTab {
-  resume_with(List.filled(count, bell().to_bytes()), "/", show: show)
-}
 
 test "90 hops get no tip, and 91 do" {
   set_time_limit(5m)
@@ -105,7 +101,7 @@ test "a tip waits for the last hop, if they aren't skipped" {
 
 test "a board that's brought back after a reload has its own tip, or none" {
   set_time_limit(120s)
-  tab = resume_bells(5, 1)
+  tab = resume_with(bell_guesses(5), "/")
   tab.reload()
   bring_back(tab, 3)
   expect score_and_tips(tab) == ["210 hops", roof_tip]
@@ -116,14 +112,14 @@ test "a board that's brought back after a reload has its own tip, or none" {
 
 test "a Roof that's drawn exactly has no tip" {
   set_time_limit(120s)
-  tab = resume_bells(2, 1)
+  tab = resume_with(bell_guesses(2), "/")
   play_exactly(tab, 2, [1, 6, 13, 4, 8, 0, 4, 7, 9, 25, 16, 4, 3])
   expect score_and_tips(tab) == ["0 hops"] and has_no_tip(tab)
 }
 
 test "over a Roof with one hump, the page says nothing of a second" {
   set_time_limit(120s)
-  tab = resume_bells(2, 61)
+  tab = resume_with(bell_guesses(2), "/", show: 61)
   bring_back(tab, 2)
   expect score_and_tips(tab) == ["208 hops", "Tip: Notice how often the beads switch sides."]
   expect not tab.screen().contains("hump")
@@ -131,7 +127,7 @@ test "over a Roof with one hump, the page says nothing of a second" {
 
 test "a tip is plain text after the findings, and pressing it picks nothing" {
   set_time_limit(120s)
-  tab = resume_bells(1, 2)
+  tab = resume_with(bell_guesses(1), "/", show: 2)
   bring_back(tab, 1)
   tab.click(css(".finding", showing: "outliers"))
   before = tab.screen()
@@ -143,7 +139,7 @@ test "a tip is plain text after the findings, and pressing it picks nothing" {
 
 // The sketch is 10 20 40 20 10 from bin 10.
 fn miss_fourth_board(width: Int, height: Int) -> BrowserTab {
-  tab = resume_bells(3, 1)
+  tab = resume_with(bell_guesses(3), "/")
   tab.resize(width, height)
   play_exactly(tab, 10, [10, 20, 40, 20, 10])
   expect score_and_tips(tab) == ["485 hops", roof_tip]

@@ -1,8 +1,6 @@
 import ./outskirts { fringes }
-import ./samples { guesses_and_heaps, landings_at, pile_at }
+import ./samples { guesses_and_heaps, landings_at, peak, pile_at }
 
-// The bell is centered on bin 8, with four outliers on each side.
-fn bell() -> Pile { pile_at(4, [1, 3, 11, 20, 30, 20, 11, 3, 1]) }
 fn twins() -> Pile { pile_at(3, [5, 10, 10, 5, 0, 0, 10, 25, 25, 10]) }
 
 test "a hump that wasn't drawn is named by its side" {
@@ -66,12 +64,12 @@ test "one mound still blurs two humps if a few strays are drawn beyond them" {
 }
 
 test "a guess at a single hump is judged by its valleys, its place and its width" {
-  expect judge_shape(bell(), bell()) == :exact
-  expect judge_shape(twins(), bell()) == :false_valley(Stretch { start: 7, end: 9 })
-  expect judge_shape(pile_at(7, [15, 20, 30, 20, 15]), bell()) == :shifted(:right)
-  expect judge_shape(pile_at(4, [10; 10]), bell()) == :too_wide
-  expect judge_shape(pile_at(7, [25, 50, 25]), bell()) == :too_narrow
-  expect judge_shape(pile_at(6, [15, 20, 30, 20, 15]), bell()) == :close
+  expect judge_shape(peak(), peak()) == :exact
+  expect judge_shape(twins(), peak()) == :false_valley(Stretch { start: 7, end: 9 })
+  expect judge_shape(pile_at(7, [15, 20, 30, 20, 15]), peak()) == :shifted(:right)
+  expect judge_shape(pile_at(4, [10; 10]), peak()) == :too_wide
+  expect judge_shape(pile_at(7, [25, 50, 25]), peak()) == :too_narrow
+  expect judge_shape(pile_at(6, [15, 20, 30, 20, 15]), peak()) == :close
 }
 
 test "a valley is mentioned once it's six beads off, and a dip counts once it's three deep" {
@@ -92,10 +90,10 @@ test "a width is wrong once one pile is over a quarter wider than the other" {
 }
 
 test "outliers loom too large once five extra beads are drawn among them" {
-  expect fringes(bell()) == [Stretch { start: 0, end: 6 }, Stretch { start: 11, end: 17 }]
-  expect judge_outliers(pile_at(5, [7, 10, 20, 27, 20, 10, 6]), bell()) == :inflated
-  expect judge_outliers(pile_at(5, [6, 10, 20, 28, 20, 10, 6]), bell()) == :fair
-  expect judge_outliers(pile_at(5, [1, 14, 20, 30, 20, 14, 1]), bell()) == :forgotten
+  expect fringes(peak()) == [Stretch { start: 0, end: 6 }, Stretch { start: 11, end: 17 }]
+  expect judge_outliers(pile_at(5, [7, 10, 20, 27, 20, 10, 6]), peak()) == :inflated
+  expect judge_outliers(pile_at(5, [6, 10, 20, 28, 20, 10, 6]), peak()) == :fair
+  expect judge_outliers(pile_at(5, [1, 14, 20, 30, 20, 14, 1]), peak()) == :forgotten
 }
 
 test "among many outliers, it also takes half as many again" {
@@ -124,10 +122,10 @@ test "outliers aren't blamed if there weren't any" {
 
 test "the last beads are blamed only if they and the guess lean the same way" {
   leftward = pile_at(6, [25, 50, 25])
-  expect judge_recency(leftward, bell(), landings_at(6, [5, 5])) == :followed(:left)
-  expect judge_recency(leftward, bell(), landings_at(9, [5, 5])) == :resisted(:right)
-  expect judge_recency(leftward, bell(), landings_at(7, [4, 4, 2])) == :typical
-  expect judge_recency(pile_at(7, [30, 50, 20]), bell(), landings_at(6, [5, 5])) == :resisted(:left)
+  expect judge_recency(leftward, peak(), landings_at(6, [5, 5])) == :followed(:left)
+  expect judge_recency(leftward, peak(), landings_at(9, [5, 5])) == :resisted(:right)
+  expect judge_recency(leftward, peak(), landings_at(7, [4, 4, 2])) == :typical
+  expect judge_recency(pile_at(7, [30, 50, 20]), peak(), landings_at(6, [5, 5])) == :resisted(:left)
 }
 
 // A pile whose center is this many hundredths of a bin to the right of bin 8.
@@ -136,9 +134,9 @@ fn leaning(hundredths: Int) -> Pile {
 }
 
 test "a guess is too far to one side once its center is 0.6 bins off" {
-  expect judge_shape(leaning(59), bell()) == :too_narrow
-  expect judge_shape(leaning(60), bell()) == :shifted(:right)
-  expect judge_shape(leaning(-60), bell()) == :shifted(:left)
+  expect judge_shape(leaning(59), peak()) == :too_narrow
+  expect judge_shape(leaning(60), peak()) == :shifted(:right)
+  expect judge_shape(leaning(-60), peak()) == :shifted(:left)
 }
 
 test "the last ten lean once they're 0.4 bins from the heap's center" {
@@ -151,12 +149,12 @@ test "the last ten lean once they're 0.4 bins from the heap's center" {
 
 test "a sketch follows them once it leans 0.25 bins the same way" {
   (leftward, rightward) = (landings_at(7, [4, 6]), landings_at(8, [6, 4]))
-  expect judge(leaning(-24), bell(), leftward).recency == :resisted(:left)
-  expect judge(leaning(-25), bell(), leftward).recency == :followed(:left)
-  expect judge(leaning(25), bell(), leftward).recency == :resisted(:left)
-  expect judge(leaning(24), bell(), rightward).recency == :resisted(:right)
-  expect judge(leaning(25), bell(), rightward).recency == :followed(:right)
-  expect judge(leaning(-25), bell(), rightward).recency == :resisted(:right)
+  expect judge(leaning(-24), peak(), leftward).recency == :resisted(:left)
+  expect judge(leaning(-25), peak(), leftward).recency == :followed(:left)
+  expect judge(leaning(25), peak(), leftward).recency == :resisted(:left)
+  expect judge(leaning(24), peak(), rightward).recency == :resisted(:right)
+  expect judge(leaning(25), peak(), rightward).recency == :followed(:right)
+  expect judge(leaning(-25), peak(), rightward).recency == :resisted(:right)
 }
 
 // README.md's rules for the shape, done slowly. They share no code with humps.stet.

@@ -2,7 +2,7 @@ import ./board { Board, boards_for_show, mirrored_board }
 import ./feedback { judge }
 import ./humps { readings_of }
 import ./pile { Bin, Pile }
-import ./samples { guesses_and_heaps, mirror_of, pile_at, pile_from }
+import ./samples { bell, guesses_and_heaps, mirror_of, pile_at, pile_from }
 
 // The third heap of show 1 is 1 6 13 4 8 0 4 7 9 25 16 4 3, from bin 2. Its center is at 8.86.
 fn shape_words(guess: Pile) -> Text {
@@ -58,7 +58,7 @@ fn in_words(finding: Finding) -> Text {
 }
 
 test "a good likeness is praised, and a spike is told what it left out" {
-  expect words_for(pile_at(3, [4, 8, 12, 16, 20, 16, 12, 8, 4])) == [
+  expect words_for(bell()) == [
     "✓ You caught the broad shape. Its center and its width were both about right.",
     "✓ The outliers didn't loom large. 4 beads strayed to the outskirts, where you drew 8.",
     "✓ The last ten beads didn't sway you. They fell 0.6 bins to the left on average, but you didn't chase them.",

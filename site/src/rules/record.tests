@@ -1,33 +1,5 @@
 import random
-import ./samples { pile_at }
-import ./show { Show }
-import ./sketch { full_height }
-
-pub fn bell() -> Pile { pile_at(3, [4, 8, 12, 16, 20, 16, 12, 8, 4]) }
-
-pub fn entry_for(show: Int, position: Int, guess: Pile, time: Int = 0) -> Entry {
-  Entry { time, show, position, guess: guess.to_bytes() }
-}
-
-// The bell, on this many boards of shows 1, 2, 3 and so on.
-pub fn bells(count: Int) -> List<Entry> {
-  List.filled_by(count, i => entry_for(1 + i / 5, i % 5, bell(), time: i))
-}
-
-fn drawn(show: Int, position: Int, guess: Pile) -> Play {
-  var play = Play(Show.resumed(show, List.filled(position, bell().to_bytes())))
-  play.release_beads()
-  while play.round.phase == :watching { play.advance(1.0, :quick) }
-  for bin, count in guess.counts { play.nudge(bin, count * full_height / 100) }
-
-  play
-}
-
-pub fn lifted(show: Int, position: Int, guess: Pile) -> Play {
-  var play = drawn(show, position, guess)
-  play.lift_curtain()
-  play
-}
+import ./samples { bell, bell_entries, drawn, entry_for, lifted, pile_at }
 
 test "a board enters with its guess, but only once its curtain has lifted" {
   var record = Record {}
@@ -37,17 +9,17 @@ test "a board enters with its guess, but only once its curtain has lifted" {
 }
 
 test "a replay changes nothing, until its board has been pushed out" {
-  var record = Record.from_saved(bells(100))
+  var record = Record.from_saved(bell_entries(100))
   replay = lifted(1, 0, pile_at(6, [100]))
-  expect record.enter(replay, 100) is none and record.entries == bells(100)
+  expect record.enter(replay, 100) is none and record.entries == bell_entries(100)
   _ = record.enter(lifted(21, 0, bell()), 100)
-  expect record.entries == bells(101)[1..]
+  expect record.entries == bell_entries(101)[1..]
   _ = record.enter(replay, 101)
-  expect record.entries == bells(101)[2..] + [entry_for(1, 0, pile_at(6, [100]), time: 101)]
+  expect record.entries == bell_entries(101)[2..] + [entry_for(1, 0, pile_at(6, [100]), time: 101)]
 }
 
 test "a board that's played after the clock was put back is still the latest" {
-  var record = Record.from_saved(bells(100))
+  var record = Record.from_saved(bell_entries(100))
   entry = record.enter(lifted(0, 0, bell()), each(-5, 0, 99))
   expect Record.from_saved(record.entries) == record and record.entries.last() == entry
 }
@@ -59,10 +31,10 @@ test "the largest time doesn't stop later boards from entering in order" {
 }
 
 test "in whatever order they're found, the first guesses at the latest boards count" (seed: u8) {
-  var saved = bells(102) + [entry_for(21, 1, pile_at(16, [100]), time: 102)]
+  var saved = bell_entries(102) + [entry_for(21, 1, pile_at(16, [100]), time: 102)]
   var rng = random.new(seed)
   rng.shuffle(edit saved)
-  expect Record.from_saved(saved).entries == bells(102)[2..]
+  expect Record.from_saved(saved).entries == bell_entries(102)[2..]
 }
 
 test "tabs agree on which of two guesses in one millisecond counts" {

@@ -1,9 +1,8 @@
-import ./record { bell, bells, entry_for, lifted }
-import ./samples { pile_from }
 import ./pile { Bin }
+import ./samples { bell, bell_entries, entry_for, lifted, pile_from }
 
 fn after(boards: Int) -> Report {
-  report_on(Record.from_saved(bells(boards))) else panic("it's empty")
+  report_on(Record.from_saved(bell_entries(boards))) else panic("it's empty")
 }
 
 fn kinds(report: Report) -> List<Text> {

@@ -1,7 +1,12 @@
-// Piles for the tests of several files.
+// Piles, boards and guesses for the tests of several files.
+import json
 import random { Rng }
 import ./board { boards_for_show }
 import ./pile { Bin, Pile, bead_count, bin_count }
+import ./play { Play }
+import ./record { Entry }
+import ./show { Show }
+import ./sketch { full_height }
 
 // The landings, from left to right, that put these counts in the bins from `first` on.
 pub fn landings_at(first: Int, counts: [Int]) -> List<Bin> {
@@ -14,6 +19,12 @@ pub fn landings_at(first: Int, counts: [Int]) -> List<Bin> {
 }
 
 pub fn pile_at(first: Int, counts: [Int]) -> Pile { Pile.from_landings(landings_at(first, counts)) }
+
+// The sketch that most tests draw.
+pub fn bell() -> Pile { pile_at(3, [4, 8, 12, 16, 20, 16, 12, 8, 4]) }
+
+// A single hump that's centered on bin 8, with four outliers on each side.
+pub fn peak() -> Pile { pile_at(4, [1, 3, 11, 20, 30, 20, 11, 3, 1]) }
 
 // Makes a pile from a generated list of any length, by going round it.
 pub fn pile_from(bins: [Bin]) -> Pile {
@@ -58,4 +69,40 @@ pub fn guesses_and_heaps(show: Int) -> List<(Pile, Pile)> {
   }
 
   pairs
+}
+
+// The bell on this many boards, as a tab saves it.
+pub fn bell_guesses(count: Int) -> List<List<u8>> { List.filled(count, bell().to_bytes()) }
+
+// Only the record can build an entry, so this reads one as if it had been saved.
+pub fn entry_for(show: Int, position: Int, guess: Pile, time: Int = 0) -> Entry {
+  text = json.fill(
+    `{"time": ?, "show": ?, "position": ?, "guess": ?}`,
+    time,
+    show,
+    position,
+    guess.to_bytes(),
+  )
+  json.try_decode<Entry>(text) else panic("it isn't an entry")
+}
+
+// The bell on this many boards of shows 1, 2, 3 and so on, as the record saves it.
+pub fn bell_entries(count: Int) -> List<Entry> {
+  List.filled_by(count, i => entry_for(1 + i / 5, i % 5, bell(), time: i))
+}
+
+// A show that has been played up to this board, which has the guess on its curtain.
+pub fn drawn(show: Int, position: Int, guess: Pile) -> Play {
+  var play = Play(Show.resumed(show, bell_guesses(position)))
+  play.release_beads()
+  while play.round.phase == :watching { play.advance(1.0, :quick) }
+  for bin, count in guess.counts { play.nudge(bin, count * full_height / 100) }
+
+  play
+}
+
+pub fn lifted(show: Int, position: Int, guess: Pile) -> Play {
+  var play = drawn(show, position, guess)
+  play.lift_curtain()
+  play
 }

@@ -1,6 +1,6 @@
 import ./board { boards_for_show }
 import ./pile { Pile }
-import ./record { bell }
+import ./samples { bell }
 
 // Boards are counted from 1.
 fn score_and_tip(show: Int, board_number: Int, guess: Pile) -> (Int, Text) {
