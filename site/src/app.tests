@@ -41,7 +41,7 @@ fn first_five_flashes(tab: BrowserTab) -> List<Text> {
 test "beads flash past one at a time, over the bins that they land in" {
   set_time_limit(120s)
   sightings = first_five_flashes(open_game("/?show=1"))
-  landings = landings_of(1, 0)
+  landings = landings_of(1, 1)
   expect sightings == List.filled_by(5, i => "{i + 1} of 100 beads: {landings[i]}")
 }
 

@@ -1,10 +1,10 @@
-import test_tabs { becomes_true, css, wait }
+import test_tabs { BrowserTab, becomes_true, css, wait }
 import ./player {
-  bell_line, color_at, draw, is_amber, is_blue, open_game, play_board, read_record, resume_with,
-  save_entries,
+  bell_line, bring_back, color_at, draw, is_amber, is_blue, open_game, play_board, read_record,
+  resume_with, save_entries,
 }
 import ./rules/pile { Pile }
-import ./rules/samples { bell, bell_guesses, entry_for, landings_of, pile_at }
+import ./rules/samples { BoardNumber, bell, bell_guesses, entry_for, heap_of, pile_at }
 
 with test_tabs
 
@@ -48,42 +48,42 @@ test "a challenge is settled at the end, and can be passed on" {
   expect (tab.copied() else "").ends_with("/?show=1&beat=899")
 }
 
-// The third heap of show 0 has humps of 78 and 22 beads. The other four are guessed exactly.
+// Opens a finished show that has this guess at one board, and exact guesses at the other four.
+fn finish_show(show: Int, board: BoardNumber, guess: Pile) -> BrowserTab {
+  guesses = List.filled_by(5, i => if i + 1 == board { guess } else { heap_of(show, i + 1) })
+  resume_with(guesses.map(pile => pile.to_bytes()), "/", show: show)
+}
+
+// The third heap of show 0 has humps of 78 and 22 beads.
 test "two even humps over uneven ones get no tick, and aren't counted as a missed hump" {
   set_time_limit(120s)
-  var guesses = List.filled_by(5, board => Pile.from_landings(landings_of(0, board)).to_bytes())
-  guesses[2] = [0, 0, 5, 12, 16, 12, 5, 0, 0, 0, 0, 5, 12, 16, 12, 5, 0]
-  tab = resume_with(guesses, "/", show: 0)
+  tab = finish_show(0, 3, pile_at(0, [0, 0, 5, 12, 16, 12, 5, 0, 0, 0, 0, 5, 12, 16, 12, 5, 0]))
   expect tab.texts(css(".habits li")).last() == "You missed a second hump 0 of 2"
-  tab.click(css("nav button:nth-child(3)"))
+  bring_back(tab, 3)
   expect tab.texts(css(".verdict")) == ["244 hops The beads fooled you"]
   expect tab.texts(css(".finding.fault")).first()
     == "You drew it too far right Your center was 2.4 bins from the real one."
 }
 
-// The show's other boards are guessed exactly.
 test "a different shape is a fault that marks both centers, and isn't counted as a missed hump" {
   set_time_limit(120s)
   (show, board, sketch, score) = each(
-    (85, 2, [0, 0, 0, 0, 3, 11, 21, 16, 6, 1, 0, 0, 0, 5, 18, 16, 3], 257),
-    (101, 1, [0, 0, 2, 6, 17, 19, 12, 5, 2, 1, 0, 0, 4, 11, 10, 7, 4], 202),
+    (85, 3, [0, 0, 0, 0, 3, 11, 21, 16, 6, 1, 0, 0, 0, 5, 18, 16, 3], 257),
+    (101, 2, [0, 0, 2, 6, 17, 19, 12, 5, 2, 1, 0, 0, 4, 11, 10, 7, 4], 202),
   )
-  heaps = List.filled_by(5, position => Pile.from_landings(landings_of(show, position)))
   guess = pile_at(0, sketch)
-  var guesses = heaps.map(heap => heap.to_bytes())
-  guesses[board] = guess.to_bytes()
-  tab = resume_with(guesses, "/", show: show)
+  tab = finish_show(show, board, guess)
   expect tab.texts(css(".habits li")).last()?.starts_with("You missed a second hump 0 of") == true
   save_entries(tab, [entry_for(show, board, guess)])
   expect read_record(tab, selector: ".standings span").last() == "You missed a second hump 0 of 1"
 
-  tab.click(css("nav button:nth-child({board + 1})"))
+  bring_back(tab, board)
   wait(2s)
   expect tab.texts(css(".score")) == ["{score} hops"]
   expect tab.texts(css(`.fault[aria-pressed="true"]`)) == [
     "You drew a different shape Its center and its width were about right, but its outline wasn't.",
   ]
-  expect is_amber(color_at(tab, 52 + 36 * heaps[board].center() / 100, 471))
+  expect is_amber(color_at(tab, 52 + 36 * heap_of(show, board).center() / 100, 471))
   expect is_blue(color_at(tab, 52 + 36 * guess.center() / 100, 499))
 }
 

@@ -1,10 +1,8 @@
 // The same moves are made on two different boards. Until the curtain lifts, the two pages have to
 // look alike, apart from the bead in the slot.
-import json
 import test_tabs { BrowserTab, TestColor, becomes_true, css, open_blank_tab, wait }
-import ./player { bell_line, bin_x, color_at, draw }
-import ./rules/pile { Pile }
-import ./rules/samples { landings_of }
+import ./player { bell_line, bin_x, color_at, draw, save_guesses }
+import ./rules/samples { heap_of }
 
 with test_tabs
 
@@ -39,8 +37,7 @@ fn look(tab: BrowserTab, moment: Juncture) -> Sight {
 // A perfect guess at the first board brings on the second, whose ramps differ from show to show.
 fn sights_of(show: Int) -> List<Sight> {
   tab = open_blank_tab(browser: "show {show}")
-  guesses = [Pile.from_landings(landings_of(show, 0)).to_bytes()]
-  tab.store(:session, "progress", json.fill(`{"show": ?, "guesses": ?}`, show, guesses))
+  save_guesses(tab, [heap_of(show, 1).to_bytes()], show: show)
   tab.visit("/")
   tab.resize(1280, 912, pixel_ratio: 0.25)
   tab.set_frame_rate(4)

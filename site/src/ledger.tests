@@ -204,7 +204,7 @@ test "a full record fits a phone's width, and opens at its top" {
 
 test "a record of one perfect score has a chart too" {
   tab = open_game("/")
-  save_entries(tab, [entry_for(1, 0, pile_at(3, first_heap))])
+  save_entries(tab, [entry_for(1, 1, pile_at(3, first_heap))])
   expect read_record(tab, selector: ":is(.rating, .chart li)") == ["Perfect", "0 hops"]
 }
 
@@ -237,7 +237,7 @@ test "clearing asks first, empties the record for every tab, and leaves all else
 test "a sketch outlasts the clearing of the record, and its board is then the first" {
   set_time_limit(5m)
   tab = open_game("/?show=1")
-  save_entries(tab, [entry_for(1, 0, pile_at(16, [100]))])
+  save_entries(tab, [entry_for(1, 1, pile_at(16, [100]))])
   watch_beads(tab)
   draw(tab, bell_line)
   for button in ["Your record", "Clear the record", "Clear it"] { tab.click(button) }

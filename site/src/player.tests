@@ -3,6 +3,7 @@
 import json
 import test_tabs { BrowserTab, TestColor, becomes_true, css, open_blank_tab, wait }
 import ./rules/record { Entry }
+import ./rules/samples { BoardNumber }
 
 // In a window of this size, a unit of the canvas is one pixel.
 fn visit_game(tab: BrowserTab, address: Str) {
@@ -54,6 +55,11 @@ pub fn read_record(tab: BrowserTab, selector: Str = ".overview strong") -> List<
 }
 
 pub const record_button = css(`header [aria-label="Your record"]`)
+
+// Picks the miniature of a board that has been played.
+pub fn bring_back(tab: BrowserTab, board: BoardNumber) {
+  tab.click(css("nav button:nth-child({board})"))
+}
 
 pub fn color_at(tab: BrowserTab, x: Int, y: Int) -> TestColor {
   tab.color_at(css("canvas"), F64(x), F64(y))

@@ -1,6 +1,7 @@
 import test_tabs { BrowserTab, TestColor, css, wait }
 import ./player {
-  bin_x, color_at, is_amber, is_blue, is_coral, open_game, painted_beads, play_board, resume_with,
+  bin_x, bring_back, color_at, is_amber, is_blue, is_coral, open_game, painted_beads, play_board,
+  resume_with,
 }
 import ./rules/samples { pile_at }
 
@@ -59,7 +60,7 @@ test "the bins of a missed hump are tinted, on the side that's named" {
     (4, "64 beads piled up on the right", (9, 17)),
   )
   tab = resume_with(List.filled(3, pile_at(drawn - 1, [25; 4]).to_bytes()), "/")
-  tab.click(css("nav button:nth-child(3)"))
+  bring_back(tab, 3)
   wait(2s)
   expect tab.texts(css(".finding strong"))[0] == "You missed a second hump"
   expect tab.texts(css(".finding span"))[0] == "{words}, where you drew 0."
@@ -71,7 +72,7 @@ fn is_tinted(tab: BrowserTab, bin: Int) -> Bool { color_at(tab, bin_x(bin), 456)
 test "of a wide gap in the sketch, the leftmost bins that were dug too deep are tinted" {
   guess = pile_at(0, [15, 15, 0, 0, 0, 0, 0, 0, 20, 30, 20])
   tab = resume_with([guess.to_bytes()], "/")
-  tab.click(css("nav button:nth-child(1)"))
+  bring_back(tab, 1)
   wait(2s)
   expect tab.texts(css(".finding.fault"))[0]
     == "You dug too deep a valley 10 beads fell in the valley, where you drew 0."
@@ -83,7 +84,7 @@ test "a saved board's far-off beads are marked as outliers, through the last emp
   set_time_limit(120s)
   guess = pile_at(1, [15, 15, 0, 0, 0, 0, 1, 8, 11, 14, 11, 13, 6, 6])
   tab = resume_with(List.filled(3, guess.to_bytes()), "/", show: 229)
-  tab.click(css("nav button:nth-child(3)"))
+  bring_back(tab, 3)
   tab.click(css(".finding", showing: "outliers"))
   wait(2s)
   expect tab.texts(css(".score")) == ["214 hops"]
@@ -97,7 +98,7 @@ test "a saved board's far-off beads are marked as outliers, through the last emp
 fn review_tall_heap(drawn: Int) -> BrowserTab {
   guess = pile_at(7, [drawn, 0, 0, 0, (100 - drawn) / 2, (101 - drawn) / 2])
   tab = resume_with(List.filled(2, guess.to_bytes()), "/", show: 176)
-  tab.click(css("nav button:nth-child(2)"))
+  bring_back(tab, 2)
   tab.click(css(".finding", showing: "outliers"))
   wait(2s)
   tab
@@ -120,7 +121,7 @@ test "however tall they are, the sketch and the heap are shown whole and to the 
 
 fn review_wide_sketch() -> BrowserTab {
   tab = resume_with(List.filled(2, pile_at(4, [2, 6, 19, 35, 26, 9, 3]).to_bytes()), "/", show: 176)
-  tab.click(css("nav button:nth-child(2)"))
+  bring_back(tab, 2)
   wait(2s)
   tab
 }

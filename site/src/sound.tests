@@ -38,7 +38,7 @@ fn bins_heard() -> List<Bin> {
 test "a hundred notes ring in order, each for its bin" with test_tabs, Speaker = FakeSpeaker {} {
   set_time_limit(5m)
   watch_beads(open_game("/?show=0"))
-  expect bins_heard() == landings_of(0, 0)
+  expect bins_heard() == landings_of(0, 1)
 }
 
 // Goes on from the last bead to the last hop, and returns how many tones rang before the hops and
@@ -79,7 +79,7 @@ test "the switch silences just the beads in between" with test_tabs, Speaker = F
 
   expect 0 < switched[0] < switched[1] < switched[2] < 100
   expect becomes_true(60s, () => tab.is_visible("Now draw the heap"))
-  fell = landings_of(0, 0)
+  fell = landings_of(0, 1)
   expect bins_heard() == fell[switched[0]..switched[1]] + fell[switched[2]..]
   (flourish, hops) = tones_after_drawing(tab)
   expect flourish == 5 and hops > 0

@@ -1,6 +1,7 @@
 import test_tabs { BrowserTab, becomes_true, css, wait }
 import ./player {
-  bell_line, draw, open_game, play_board, play_exactly, read_record, resume_with, watch_beads,
+  bell_line, bring_back, draw, open_game, play_board, play_exactly, read_record, resume_with,
+  watch_beads,
 }
 import ./rules/samples { bell_guesses }
 
@@ -24,8 +25,6 @@ fn has_no_tip(tab: BrowserTab) -> Bool { not tab.screen().contains("Tip:") }
 
 // The score, and then every tip.
 fn score_and_tips(tab: BrowserTab) -> List<Text> { tab.texts(css(".score, .tip")) }
-
-fn bring_back(tab: BrowserTab, board: Int) { tab.click(css("nav button:nth-child({board})")) }
 
 test "90 hops get no tip, and 91 do" {
   set_time_limit(5m)

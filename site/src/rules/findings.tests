@@ -2,11 +2,13 @@ import ./board { Board, boards_for_show, mirrored_board }
 import ./feedback { judge }
 import ./humps { readings_of }
 import ./pile { Bin, Pile }
-import ./samples { bell, guesses_and_heaps, mirror_of, pile_at, pile_from }
+import ./samples {
+  BoardNumber, bell, board_of, guesses_and_heaps, heap_of, mirror_of, pile_at, pile_from,
+}
 
 // The third heap of show 1 is 1 6 13 4 8 0 4 7 9 25 16 4 3, from bin 2. Its center is at 8.86.
 fn shape_words(guess: Pile) -> Text {
-  finding = shape_finding(Outcome(guess, boards_for_show(1)[2]))
+  finding = shape_finding(Outcome(guess, board_of(1, 3)))
   "{finding.title}. {finding.detail}"
 }
 
@@ -32,7 +34,7 @@ test "no word is said about humps unless the heap has two" (number: u16, bins: L
 
 // On average, a bead of the first heap of show 1 is 1.46 bins from its center.
 test "a finding about the width gives both widths" {
-  finding = shape_finding(Outcome(pile_at(2, [10; 10]), boards_for_show(1)[0]))
+  finding = shape_finding(Outcome(pile_at(2, [10; 10]), board_of(1, 1)))
   expect finding.title == "You drew it too wide" and finding.is_fault
   expect finding.detail
     == "Your average bead was 2.5 bins from its center, against 1.5 bins in the heap."
@@ -49,7 +51,7 @@ test "a perfect guess has no faults" (number: u16) {
 // The first heap of show 1 is 2 8 15 22 19 16 8 8 2 from bin 3. Its center is at 6.8, and that of
 // its last ten at 6.2.
 fn words_for(guess: Pile) -> List<Text> {
-  findings_for(Outcome(guess, boards_for_show(1)[0])).map(in_words)
+  findings_for(Outcome(guess, board_of(1, 1))).map(in_words)
 }
 
 fn in_words(finding: Finding) -> Text {
@@ -78,7 +80,7 @@ fn review_of(board: Board, sketch: [Int]) -> Text {
 }
 
 test "a hump isn't missed if one of the deepest valleys leaves it on its own side" {
-  board = boards_for_show(150)[3]
+  board = board_of(150, 4)
   expect board.heap().counts == [2, 6, 4, 0, 0, 0, 0, 0, 2, 3, 17, 17, 19, 13, 6, 7, 4]
   sketch = [0, 0, 2, 6, 4, 0, 0, 0, 2, 3, 17, 17, 19, 13, 6, 7, 4]
   review = "24 ✓ You caught the broad shape. Its center and its width were both about right."
@@ -87,7 +89,7 @@ test "a hump isn't missed if one of the deepest valleys leaves it on its own sid
 }
 
 test "both humps are caught if the sketch dips at any of the deepest valleys" {
-  board = boards_for_show(122)[4]
+  board = board_of(122, 5)
   expect board.heap().counts == [0, 0, 0, 6, 6, 9, 2, 0, 2, 6, 14, 28, 18, 8, 1, 0, 0]
   sketch = [0, 0, 0, 0, 6, 6, 9, 2, 2, 6, 14, 28, 18, 8, 1, 0, 0]
   review = "23 ✓ You caught both humps. 2 beads fell in the valley, where you drew 4."
@@ -96,7 +98,7 @@ test "both humps are caught if the sketch dips at any of the deepest valleys" {
 }
 
 test "a sketch dug too deep if the heap fills any of its deepest valleys" {
-  board = boards_for_show(1)[0]
+  board = board_of(1, 1)
   sketch = [15, 15, 0, 0, 0, 0, 0, 0, 20, 30, 20, 0, 0, 0, 0, 0, 0]
   expect review_of(board, sketch)
     == "225 ✗ You dug too deep a valley. 10 beads fell in the valley, where you drew 0."
@@ -107,7 +109,7 @@ test "a sketch dug too deep if the heap fills any of its deepest valleys" {
 }
 
 test "two humps of the wrong sizes are told where their center is, unless one is left out" {
-  board = boards_for_show(0)[2]
+  board = board_of(0, 3)
   expect board.heap().counts == [0, 0, 4, 21, 29, 15, 9, 0, 0, 0, 0, 0, 5, 7, 9, 1, 0]
   expect review_of(board, [0, 0, 5, 12, 16, 12, 5, 0, 0, 0, 0, 5, 12, 16, 12, 5, 0])
     == "244 ✗ You drew it too far right. Your center was 2.4 bins from the real one."
@@ -116,7 +118,7 @@ test "two humps of the wrong sizes are told where their center is, unless one is
 }
 
 test "both humps are praised only while the center is under 0.6 bins off" {
-  board = boards_for_show(0)[3]
+  board = board_of(0, 4)
   expect board.heap().counts == [0, 0, 9, 12, 10, 15, 4, 0, 0, 1, 9, 17, 19, 3, 1, 0, 0]
   expect review_of(board, [0, 0, 0, 21, 10, 15, 4, 0, 0, 0, 1, 9, 17, 19, 3, 1, 0])
     == "59 ✓ You caught both humps. 0 beads fell in the valley, where you drew 0."
@@ -125,7 +127,7 @@ test "both humps are praised only while the center is under 0.6 bins off" {
 }
 
 test "two humps that are too far apart are too wide, but a narrow mound still blurs them" {
-  board = boards_for_show(0)[3]
+  board = board_of(0, 4)
   expect review_of(board, [0, 9, 12, 10, 15, 4, 0, 0, 0, 0, 1, 9, 17, 19, 3, 1, 0])
     == "100 ✗ You drew it too wide. Your average bead was 4.7 bins from its center, against 3.7 bins in the heap."
   expect review_of(board, [0, 0, 2, 4, 7, 10, 13, 14, 14, 13, 10, 7, 4, 2, 0, 0, 0])
@@ -154,14 +156,13 @@ test rating {
   161 => "The beads fooled you"
 }
 
-// Boards are counted from 1.
-fn outlier_words(show: Int, board_number: Int, sketch: [Int]) -> Text {
-  in_words(outlier_finding(Outcome(pile_at(0, sketch), boards_for_show(show)[board_number - 1])))
+fn outlier_words(show: Int, board: BoardNumber, sketch: [Int]) -> Text {
+  in_words(outlier_finding(Outcome(pile_at(0, sketch), board_of(show, board))))
 }
 
 test "seven beads beyond four empty bins are outliers, though five are in one bin" {
   heap = [0, 5, 2, 0, 0, 0, 0, 1, 11, 14, 18, 14, 19, 8, 8, 0, 0]
-  expect boards_for_show(229)[2].heap().counts == heap
+  expect heap_of(229, 3).counts == heap
   expect outlier_words(229, 3, [0, 15, 15, 0, 0, 0, 0, 1, 8, 11, 14, 11, 13, 6, 6, 0, 0])
     == "✗ Rare outliers loomed too large. 7 beads strayed to the outskirts, where you drew 30."
   expect outlier_words(229, 3, [0, 0, 0, 0, 0, 0, 0, 4, 12, 16, 18, 18, 16, 10, 6, 0, 0])
@@ -174,16 +175,15 @@ const different =
   "✗ You drew a different shape. Its center and its width were about right, but its outline wasn't."
 
 test "two humps in the wrong places get no tick, though the center and the width match" {
-  expect review_of(boards_for_show(85)[2], [0, 0, 0, 0, 3, 11, 21, 16, 6, 1, 0, 0, 0, 5, 18, 16, 3])
+  expect review_of(board_of(85, 3), [0, 0, 0, 0, 3, 11, 21, 16, 6, 1, 0, 0, 0, 5, 18, 16, 3])
     == "257 {different}"
-  expect review_of(boards_for_show(101)[1], [
-    0, 0, 2, 6, 17, 19, 12, 5, 2, 1, 0, 0, 4, 11, 10, 7, 4,
-  ]) == "202 {different}"
+  expect review_of(board_of(101, 2), [0, 0, 2, 6, 17, 19, 12, 5, 2, 1, 0, 0, 4, 11, 10, 7, 4])
+    == "202 {different}"
 }
 
 test "a shape keeps its tick at 90 hops, and loses it at 91" {
-  expect review_of(boards_for_show(104)[4], [1, 3, 4, 7, 9, 12, 13, 13, 12, 9, 7, 5, 3, 1, 1, 0, 0])
+  expect review_of(board_of(104, 5), [1, 3, 4, 7, 9, 12, 13, 13, 12, 9, 7, 5, 3, 1, 1, 0, 0])
     == "90 ✓ You caught the broad shape. Its center and its width were both about right."
-  expect review_of(boards_for_show(141)[4], [0, 1, 2, 2, 5, 6, 9, 11, 12, 12, 12, 9, 8, 5, 3, 2, 1])
+  expect review_of(board_of(141, 5), [0, 1, 2, 2, 5, 6, 9, 11, 12, 12, 12, 9, 8, 5, 3, 2, 1])
     == "91 {different}"
 }

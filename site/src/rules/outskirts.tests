@@ -1,5 +1,4 @@
-import ./board { boards_for_show }
-import ./samples { pile_at }
+import ./samples { BoardNumber, heap_of, pile_at }
 
 // The outliers at each end of a heap that starts at bin 3. Its mirror image has to agree.
 fn outliers_of(counts: [Int]) -> List<Int> {
@@ -47,10 +46,10 @@ test "a heap against a wall has no outliers on that side" {
   expect fringes(pile_at(16, [100])).is_empty()
 }
 
-// The number of outliers on each side of a real heap, and their first and last bins. Boards and
-// bins are counted from 1.
-fn outskirts_of(show: Int, board_number: Int, counts: [Int]) -> List<(Int, Int, Int)> {
-  heap = boards_for_show(show)[board_number - 1].heap()
+// The number of outliers on each side of a real heap, and their first and last bins, counted
+// from 1.
+fn outskirts_of(show: Int, board: BoardNumber, counts: [Int]) -> List<(Int, Int, Int)> {
+  heap = heap_of(show, board)
   expect heap.counts == counts
   fringes(heap).map(fringe => (heap.beads_in(fringe), fringe.start + 1, fringe.end))
 }

@@ -56,7 +56,7 @@ test "the board that's pushed out leaves every figure" {
 // The bell scores 210 and 193 on these two boards. The Roof's 201.5 shows as 202, and so does The
 // Chute's 201.05.
 test "kinds whose averages show alike go in alphabetical order" {
-  (high, low) = (mark(entry_for(1, 2, bell())), mark(entry_for(1, 3, bell())))
+  (high, low) = (mark(entry_for(1, 3, bell())), mark(entry_for(1, 4, bell())))
   var marked = List<Marked>()
   for rigging in [Rigging.staircase, :slide, :roof] {
     for board in [high, low] { marked.push(Marked { ..board, rigging }) }
@@ -75,7 +75,7 @@ test "a board is marked again just as it was when its curtain lifted" (
   place: u8,
   bins: List<Bin>,
 ) {
-  play = lifted(show, Int(place) % 5, pile_from(bins))
+  play = lifted(show, 1 + Int(place) % 5, pile_from(bins))
   var record = Record.from_saved([])
   again = record.enter(play, 0).map(entry => mark(entry))
   expect again is not none and again?.outcome == play.round.verdict?.outcome

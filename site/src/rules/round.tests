@@ -1,6 +1,6 @@
-import ./board { boards_for_show }
+import ./samples { board_of }
 
-fn new_round() -> Round { Round(boards_for_show(1)[0]) }
+fn new_round() -> Round { Round(board_of(1, 1)) }
 
 test "nothing falls until the beads are released" {
   var round = new_round()

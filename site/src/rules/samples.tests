@@ -1,7 +1,7 @@
 // Piles, boards and guesses for the tests of several files.
 import json
 import random { Rng }
-import ./board { boards_for_show }
+import ./board { Board, boards_for_show }
 import ./pile { Bin, Pile, bead_count, bin_count }
 import ./play { Play }
 import ./record { Entry }
@@ -32,7 +32,12 @@ pub fn pile_from(bins: [Bin]) -> Pile {
   Pile.from_landings(List.filled_by(bead_count, i => bins[i % bins.size]))
 }
 
-pub fn landings_of(show: Int, board: Int) -> List<Bin> { boards_for_show(show)[board].landings() }
+// Every helper counts a show's boards from 1, as the page does.
+pub type BoardNumber = Int where 1 <= it <= 5
+
+pub fn board_of(show: Int, board: BoardNumber) -> Board { boards_for_show(show)[board - 1] }
+pub fn heap_of(show: Int, board: BoardNumber) -> Pile { board_of(show, board).heap() }
+pub fn landings_of(show: Int, board: BoardNumber) -> List<Bin> { board_of(show, board).landings() }
 
 pub fn mirror_of(pile: Pile) -> Pile { pile_at(0, pile.counts.reversed()) }
 
@@ -75,12 +80,12 @@ pub fn guesses_and_heaps(show: Int) -> List<(Pile, Pile)> {
 pub fn bell_guesses(count: Int) -> List<List<u8>> { List.filled(count, bell().to_bytes()) }
 
 // Only the record can build an entry, so this reads one as if it had been saved.
-pub fn entry_for(show: Int, position: Int, guess: Pile, time: Int = 0) -> Entry {
+pub fn entry_for(show: Int, board: BoardNumber, guess: Pile, time: Int = 0) -> Entry {
   text = json.fill(
     `{"time": ?, "show": ?, "position": ?, "guess": ?}`,
     time,
     show,
-    position,
+    board - 1,
     guess.to_bytes(),
   )
   json.try_decode<Entry>(text) else panic("it isn't an entry")
@@ -88,12 +93,12 @@ pub fn entry_for(show: Int, position: Int, guess: Pile, time: Int = 0) -> Entry 
 
 // The bell on this many boards of shows 1, 2, 3 and so on, as the record saves it.
 pub fn bell_entries(count: Int) -> List<Entry> {
-  List.filled_by(count, i => entry_for(1 + i / 5, i % 5, bell(), time: i))
+  List.filled_by(count, i => entry_for(1 + i / 5, 1 + i % 5, bell(), time: i))
 }
 
 // A show that has been played up to this board, which has the guess on its curtain.
-pub fn drawn(show: Int, position: Int, guess: Pile) -> Play {
-  var play = Play(Show.resumed(show, bell_guesses(position)))
+pub fn drawn(show: Int, board: BoardNumber, guess: Pile) -> Play {
+  var play = Play(Show.resumed(show, bell_guesses(board - 1)))
   play.release_beads()
   while play.round.phase == :watching { play.advance(1.0, :quick) }
   for bin, count in guess.counts { play.nudge(bin, count * full_height / 100) }
@@ -101,8 +106,8 @@ pub fn drawn(show: Int, position: Int, guess: Pile) -> Play {
   play
 }
 
-pub fn lifted(show: Int, position: Int, guess: Pile) -> Play {
-  var play = drawn(show, position, guess)
+pub fn lifted(show: Int, board: BoardNumber, guess: Pile) -> Play {
+  var play = drawn(show, board, guess)
   play.lift_curtain()
   play
 }

@@ -1,10 +1,8 @@
-import ./board { boards_for_show }
 import ./pile { Pile }
-import ./samples { bell }
+import ./samples { BoardNumber, bell, board_of }
 
-// Boards are counted from 1.
-fn score_and_tip(show: Int, board_number: Int, guess: Pile) -> (Int, Text) {
-  board = boards_for_show(show)[board_number - 1]
+fn score_and_tip(show: Int, number: BoardNumber, guess: Pile) -> (Int, Text) {
+  board = board_of(show, number)
   outcome = Outcome(guess, board)
   (outcome.score(), tip_for(outcome, board.rigging) else "no tip")
 }
