@@ -2,25 +2,29 @@ import ./board { Board, boards_for_show, mirrored_board }
 import ./feedback { judge }
 import ./humps { readings_of }
 import ./pile { Bin, Pile }
-import ./samples {
-  BoardNumber, bell, board_of, guesses_and_heaps, heap_of, mirror_of, pile_at, pile_from,
+import ./samples { bell, board_of, guesses_and_heaps, mirror_of, pile_at, pile_from }
+
+// The score of a sketch that starts at `first_bin`, and its finding on one topic.
+fn review_of(board: Board, sketch: [Int], first_bin: Int = 0, topic: Topic = :shape) -> Text {
+  outcome = Outcome(pile_at(first_bin, sketch), board)
+  findings = findings_for(outcome)
+  expect findings.map(finding => finding.topic) == [Topic.shape, :outliers, :recency]
+  finding = findings[Int(topic)]
+  mark = if finding.is_fault { "✗" } else { "✓" }
+  "{outcome.score()} {mark} {finding.title}. {finding.detail}"
 }
 
 // The third heap of show 1 is 1 6 13 4 8 0 4 7 9 25 16 4 3, from bin 2. Its center is at 8.86.
-fn shape_words(guess: Pile) -> Text {
-  finding = shape_finding(Outcome(guess, board_of(1, 3)))
-  "{finding.title}. {finding.detail}"
-}
-
 test "a finding about the shape gives its evidence" {
-  expect shape_words(pile_at(10, [30, 40, 30]))
-    == "You missed a second hump. 32 beads piled up on the left, where you drew 0."
-  expect shape_words(pile_at(3, [45, 45, 0, 0, 0, 3, 7]))
-    == "You missed a second hump. 64 beads piled up on the right, where you drew 7."
-  expect shape_words(pile_at(4, [10; 10]))
-    == "You blurred two humps into one. 4 beads fell in the valley, where you drew 20."
-  expect shape_words(pile_at(0, [50, 0, 0, 0, 0, 0, 0, 0, 0, 50]))
-    == "You drew it too far left. Your center was 4.4 bins from the real one."
+  board = board_of(1, 3)
+  expect review_of(board, [30, 40, 30], first_bin: 10)
+    == "234 ✗ You missed a second hump. 32 beads piled up on the left, where you drew 0."
+  expect review_of(board, [45, 45, 0, 0, 0, 3, 7], first_bin: 3)
+    == "486 ✗ You missed a second hump. 64 beads piled up on the right, where you drew 7."
+  expect review_of(board, [10; 10], first_bin: 4)
+    == "90 ✗ You blurred two humps into one. 4 beads fell in the valley, where you drew 20."
+  expect review_of(board, [50, 0, 0, 0, 0, 0, 0, 0, 0, 50])
+    == "436 ✗ You drew it too far left. Your center was 4.4 bins from the real one."
 }
 
 test "no word is said about humps unless the heap has two" (number: u16, bins: List<Bin>) {
@@ -34,10 +38,8 @@ test "no word is said about humps unless the heap has two" (number: u16, bins: L
 
 // On average, a bead of the first heap of show 1 is 1.46 bins from its center.
 test "a finding about the width gives both widths" {
-  finding = shape_finding(Outcome(pile_at(2, [10; 10]), board_of(1, 1)))
-  expect finding.title == "You drew it too wide" and finding.is_fault
-  expect finding.detail
-    == "Your average bead was 2.5 bins from its center, against 1.5 bins in the heap."
+  expect review_of(board_of(1, 1), [10; 10], first_bin: 2)
+    == "102 ✗ You drew it too wide. Your average bead was 2.5 bins from its center, against 1.5 bins in the heap."
 }
 
 test "a perfect guess has no faults" (number: u16) {
@@ -50,33 +52,19 @@ test "a perfect guess has no faults" (number: u16) {
 
 // The first heap of show 1 is 2 8 15 22 19 16 8 8 2 from bin 3. Its center is at 6.8, and that of
 // its last ten at 6.2.
-fn words_for(guess: Pile) -> List<Text> {
-  findings_for(Outcome(guess, board_of(1, 1))).map(in_words)
-}
-
-fn in_words(finding: Finding) -> Text {
-  mark = if finding.is_fault { "✗" } else { "✓" }
-  "{mark} {finding.title}. {finding.detail}"
-}
-
 test "a good likeness is praised, and a spike is told what it left out" {
-  expect words_for(bell()) == [
-    "✓ You caught the broad shape. Its center and its width were both about right.",
-    "✓ The outliers didn't loom large. 4 beads strayed to the outskirts, where you drew 8.",
-    "✓ The last ten beads didn't sway you. They fell 0.6 bins to the left on average, but you didn't chase them.",
+  board = board_of(1, 1)
+  expect Topic.all.map(topic => review_of(board, bell().counts, topic: topic)) == [
+    "28 ✓ You caught the broad shape. Its center and its width were both about right.",
+    "28 ✓ The outliers didn't loom large. 4 beads strayed to the outskirts, where you drew 8.",
+    "28 ✓ The last ten beads didn't sway you. They fell 0.6 bins to the left on average, but you didn't chase them.",
   ]
-  expect words_for(pile_at(7, [100]))[..2] == [
-    "✗ You drew it too narrow. Your average bead was 0.0 bins from its center, against 1.5 bins in the heap.",
-    "✗ The outliers slipped your mind. 4 beads strayed to the outskirts, where you drew 0.",
-  ]
-  expect words_for(pile_at(9, [100]))[0]
-    == "✗ You drew it too far right. Your center was 2.2 bins from the real one."
-}
-
-// The score of a sketch, given as its 17 bins, and the finding on its shape.
-fn review_of(board: Board, sketch: [Int]) -> Text {
-  outcome = Outcome(pile_at(0, sketch), board)
-  "{outcome.score()} {in_words(shape_finding(outcome))}"
+  expect review_of(board, [100], first_bin: 7)
+    == "148 ✗ You drew it too narrow. Your average bead was 0.0 bins from its center, against 1.5 bins in the heap."
+  expect review_of(board, [100], first_bin: 7, topic: :outliers)
+    == "148 ✗ The outliers slipped your mind. 4 beads strayed to the outskirts, where you drew 0."
+  expect review_of(board, [100], first_bin: 9)
+    == "244 ✗ You drew it too far right. Your center was 2.2 bins from the real one."
 }
 
 test "a hump isn't missed if one of the deepest valleys leaves it on its own side" {
@@ -156,19 +144,17 @@ test rating {
   161 => "The beads fooled you"
 }
 
-fn outlier_words(show: Int, board: BoardNumber, sketch: [Int]) -> Text {
-  in_words(outlier_finding(Outcome(pile_at(0, sketch), board_of(show, board))))
-}
-
 test "seven beads beyond four empty bins are outliers, though five are in one bin" {
-  heap = [0, 5, 2, 0, 0, 0, 0, 1, 11, 14, 18, 14, 19, 8, 8, 0, 0]
-  expect heap_of(229, 3).counts == heap
-  expect outlier_words(229, 3, [0, 15, 15, 0, 0, 0, 0, 1, 8, 11, 14, 11, 13, 6, 6, 0, 0])
-    == "✗ Rare outliers loomed too large. 7 beads strayed to the outskirts, where you drew 30."
-  expect outlier_words(229, 3, [0, 0, 0, 0, 0, 0, 0, 4, 12, 16, 18, 18, 16, 10, 6, 0, 0])
-    == "✗ The outliers slipped your mind. 7 beads strayed to the outskirts, where you drew 0."
-  expect outlier_words(229, 3, heap)
-    == "✓ The outliers didn't loom large. 7 beads strayed to the outskirts, where you drew 7."
+  (board, heap) = (board_of(229, 3), [0, 5, 2, 0, 0, 0, 0, 1, 11, 14, 18, 14, 19, 8, 8, 0, 0])
+  too_many = [0, 15, 15, 0, 0, 0, 0, 1, 8, 11, 14, 11, 13, 6, 6, 0, 0]
+  too_few = [0, 0, 0, 0, 0, 0, 0, 4, 12, 16, 18, 18, 16, 10, 6, 0, 0]
+  expect board.heap().counts == heap
+  expect review_of(board, too_many, topic: :outliers)
+    == "214 ✗ Rare outliers loomed too large. 7 beads strayed to the outskirts, where you drew 30."
+  expect review_of(board, too_few, topic: :outliers)
+    == "54 ✗ The outliers slipped your mind. 7 beads strayed to the outskirts, where you drew 0."
+  expect review_of(board, heap, topic: :outliers)
+    == "0 ✓ The outliers didn't loom large. 7 beads strayed to the outskirts, where you drew 7."
 }
 
 const different =
