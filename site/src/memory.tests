@@ -1,7 +1,7 @@
 import json
 import test_tabs { BrowserTab, css }
 import ./player { draw, play_board, resume_with, save_guesses, watch_beads }
-import ./rules/samples { bell_guesses }
+import ./rules/samples { bell, bell_guesses }
 
 with test_tabs
 
@@ -55,6 +55,11 @@ test "wherever a page was left, and whatever was played since, it comes back as 
   restored = tab.texts(css("nav button, .summary"))
   tab.reload()
   expect restored.has("28 hops") and restored == tab.texts(css("nav button, .summary"))
+}
+
+test "a damaged guess or a garbled link is ignored" {
+  tab = resume_with([bell().to_bytes(), List.filled(17, u8(6))], "/?show=x&beat=-4")
+  expect tab.is_visible("Board 2 of 5") and tab.count(css(".challenge")) == 0
 }
 
 test "the player is told if a guess or a setting can't be saved" {

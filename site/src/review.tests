@@ -1,9 +1,10 @@
 import test_tabs { BrowserTab, TestColor, css, wait }
 import ./player {
   bin_x, bring_back, color_at, is_amber, is_blue, is_coral, open_game, painted_beads, play_board,
-  resume_with,
+  read_record, resume_with, save_entries,
 }
-import ./rules/samples { pile_at }
+import ./rules/pile { Pile }
+import ./rules/samples { BoardNumber, entry_for, heap_of, pile_at }
 
 with test_tabs
 
@@ -77,6 +78,45 @@ test "of a wide gap in the sketch, the leftmost bins that were dug too deep are 
   expect tab.texts(css(".finding.fault"))[0]
     == "You dug too deep a valley 10 beads fell in the valley, where you drew 0."
   for bin in 0..17 { expect is_tinted(tab, bin) == (bin is 3 | 4) }
+}
+
+// Opens a finished show that has this guess at one board, and exact guesses at the other four.
+fn finish_show(show: Int, board: BoardNumber, guess: Pile) -> BrowserTab {
+  guesses = List.filled_by(5, i => if i + 1 == board { guess } else { heap_of(show, i + 1) })
+  resume_with(guesses.map(pile => pile.to_bytes()), "/", show: show)
+}
+
+// The third heap of show 0 has humps of 78 and 22 beads.
+test "two even humps over uneven ones get no tick, and aren't counted as a missed hump" {
+  set_time_limit(120s)
+  tab = finish_show(0, 3, pile_at(0, [0, 0, 5, 12, 16, 12, 5, 0, 0, 0, 0, 5, 12, 16, 12, 5, 0]))
+  expect tab.texts(css(".habits li")).last() == "You missed a second hump 0 of 2"
+  bring_back(tab, 3)
+  expect tab.texts(css(".verdict")) == ["244 hops The beads fooled you"]
+  expect tab.texts(css(".finding.fault")).first()
+    == "You drew it too far right Your center was 2.4 bins from the real one."
+}
+
+test "a different shape is a fault that marks both centers, and isn't counted as a missed hump" {
+  set_time_limit(120s)
+  (show, board, sketch, score) = each(
+    (85, 3, [0, 0, 0, 0, 3, 11, 21, 16, 6, 1, 0, 0, 0, 5, 18, 16, 3], 257),
+    (101, 2, [0, 0, 2, 6, 17, 19, 12, 5, 2, 1, 0, 0, 4, 11, 10, 7, 4], 202),
+  )
+  guess = pile_at(0, sketch)
+  tab = finish_show(show, board, guess)
+  expect tab.texts(css(".habits li")).last()?.starts_with("You missed a second hump 0 of") == true
+  save_entries(tab, [entry_for(show, board, guess)])
+  expect read_record(tab, selector: ".standings span").last() == "You missed a second hump 0 of 1"
+
+  bring_back(tab, board)
+  wait(2s)
+  expect tab.texts(css(".score")) == ["{score} hops"]
+  expect tab.texts(css(`.fault[aria-pressed="true"]`)) == [
+    "You drew a different shape Its center and its width were about right, but its outline wasn't.",
+  ]
+  expect is_amber(color_at(tab, 52 + 36 * heap_of(show, board).center() / 100, 471))
+  expect is_blue(color_at(tab, 52 + 36 * guess.center() / 100, 499))
 }
 
 // The third heap of show 229 is 0 5 2 0 0 0 0 1 11 14 18 14 19 8 8.
