@@ -95,6 +95,20 @@ fn shows_ramp(tab: BrowserTab) -> Bool {
   (color.r, color.g, color.b) == (127, 224, 200)
 }
 
+// README.md gives this as its example.
+test "one press of the up arrow, and then Enter, plays a board" {
+  set_time_limit(120s)
+  tab = open_game("/?show=1")
+  watch_beads(tab)
+  tab.press("up")
+  expect tab.is_visible("Bin 9 has 100 beads.")
+  tab.press("enter")
+  expect becomes_true(15s, () => tab.is_visible("Next board"))
+  expect tab.texts(css(".verdict")) == ["180 hops The beads fooled you"]
+  expect tab.texts(css(".finding strong"))[0] == "You drew it too far right"
+  expect tab.has_text(css(".panel"), "One ramp moved the stream aside, and the pegs did the rest.")
+}
+
 test "the pace sets how fast the beads fall, and is remembered" {
   set_time_limit(120s)
   tab = open_game("/?show=1")

@@ -1,5 +1,5 @@
 import json
-import test_tabs { BrowserTab, becomes_true, css, wait }
+import test_tabs { BrowserTab, becomes_true, css, role, wait }
 import ./player {
   bell_line, draw, open_game, play_board, play_exactly, read_record, record_button, resume_with,
   save_entries, watch_beads,
@@ -149,6 +149,16 @@ test "two boards are shown with their average, their kinds and no word of a hump
 
   bars = tab.bounding_boxes(css(".chart i"))
   expect bars[0].x < bars[1].x and (82.0 * bars[0].height / bars[1].height).round() == 28.0
+}
+
+test "the kinds of board are in a table that has a name and headers" {
+  tab = open_game("/")
+  save_entries(tab, bell_entries(1))
+  tab.click("Your record")
+  expect tab.count(role(:table, "Kinds of board")) == 1
+  expect tab.texts(role(:columnheader)) == ["Kind of board", "Boards", "Average"]
+  expect tab.count(css(".kinds tbody tr")) == 1
+  expect tab.texts(css(".kinds tbody :is(th, td)")) == ["The Slide", "1", "28"]
 }
 
 test "the twentieth board brings the sentence on the latest ten, even while the record is open" {

@@ -119,7 +119,7 @@ pub fn play_exactly(tab: BrowserTab, first: Int, counts: [Int]) {
   see_verdict(tab)
 }
 
-fn see_verdict(tab: BrowserTab) {
+pub fn see_verdict(tab: BrowserTab) {
   tab.click("Lift the curtain")
   wait(1s)
   tab.click("Skip ahead")

@@ -1,10 +1,10 @@
 import test_tabs { BrowserTab, TestColor, css, wait }
 import ./player {
   bin_x, bring_back, color_at, is_amber, is_blue, is_coral, open_game, painted_beads, play_board,
-  read_record, resume_with, save_entries,
+  play_exactly, read_record, resume_with, save_entries,
 }
 import ./rules/pile { Pile }
-import ./rules/samples { BoardNumber, entry_for, heap_of, pile_at }
+import ./rules/samples { BoardNumber, bell_guesses, entry_for, heap_of, pile_at }
 
 with test_tabs
 
@@ -50,6 +50,39 @@ fn has_count(tab: BrowserTab, bin: Int, y: Int) -> Bool {
   List
     .filled_by(17, offset => color_at(tab, bin_x(bin) - 8 + offset, y))
     .any(color => color.g > 120)
+}
+
+test "an exact guess at a heap with no outliers and no lean gets three ticks" {
+  set_time_limit(120s)
+  tab = resume_with(bell_guesses(3), "/", show: 3)
+  play_exactly(tab, 10, [9, 17, 42, 27, 5])
+  expect tab.texts(css(".finding:not(.fault)")) == [
+    "Bead for bead Every bin was exactly right.",
+    "There were no outliers This heap has no thin edges.",
+    "The last ten beads leaned neither way They had about the same center as the whole heap.",
+  ]
+}
+
+// This is one hop from the second heap of show 2.
+const near_miss = [2, 7, 16, 22, 20, 14, 13, 4, 1, 0, 0, 0, 0, 0, 1]
+
+test "one hop and one bead are put in the singular" {
+  set_time_limit(120s)
+  tab = resume_with(bell_guesses(1), "/", show: 2)
+  play_exactly(tab, 0, near_miss)
+  expect tab.texts(css(".verdict")) == ["1 hop Uncanny"]
+  expect tab.texts(css("nav button"))[1] == "1 hop"
+  expect tab.texts(css(".finding span"))[1] == "1 bead strayed to the outskirts, where you drew 1."
+}
+
+test "a board that's brought back has its shape picked, whatever was picked on another" {
+  tab = resume_with(bell_guesses(1) + [pile_at(0, near_miss).to_bytes()], "/", show: 2)
+  picked = css(`.finding[aria-pressed="true"] strong`)
+  bring_back(tab, 2)
+  tab.click(css(".finding", showing: "last ten"))
+  expect tab.has_text(picked, "last ten")
+  bring_back(tab, 1)
+  expect tab.texts(picked) == ["You drew it too far right"]
 }
 
 // The third heap of show 1 is 1 6 13 4 8 0 4 7 9 25 16 4 3 from bin 2, so its valley is bins 7

@@ -1,6 +1,7 @@
 import test_tabs { BrowserTab, becomes_true, css, wait }
 import ./player {
-  bell_line, bin_x, draw, is_blue, open_game, open_window, painted_beads, resume_with, watch_beads,
+  bell_line, bin_x, draw, is_blue, open_game, open_window, painted_beads, resume_with, see_verdict,
+  watch_beads,
 }
 import ./rules/samples { bell, pile_at }
 
@@ -48,6 +49,19 @@ test "the arrow keys draw" {
   expect tab.is_disabled("Lift the curtain")
   tab.press("up")
   expect tab.is_visible("Bin 6 has 100 beads.")
+}
+
+test "the arrow keys stop at both walls, and at the top of the curtain" {
+  set_time_limit(120s)
+  tab = ready_to_draw()
+  for key in List.filled(12, "left") + ["up"] { tab.press(key) }
+  expect tab.is_visible("Bin 1 has 100 beads.")
+  for key in List.filled(20, "right") + List.filled(25, "up") { tab.press(key) }
+  expect tab.is_visible("Bin 17 has 95 beads.")
+  expect tab.name_of(css("canvas"))
+    == "Your sketch, from left to right: 5, 0, 0, 0, 0, 0, 0, 0, 0, 0, 0, 0, 0, 0, 0, 0, 95."
+  see_verdict(tab)
+  expect tab.texts(css(".score")) == ["876 hops"]
 }
 
 // No sketch whose heights are all whole steps makes this heap, which is the last of show 1.
