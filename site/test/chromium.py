@@ -1,5 +1,7 @@
 """Serves the built site, and plays it in Chromium, for the scripts beside this file."""
-import functools, http.server, json, os, shutil, subprocess, sys, tempfile, threading, time
+import base64, functools, http.server, json, os, shutil, subprocess, sys, tempfile, threading, time
+
+BELL = [0, 0, 0, 4, 8, 12, 16, 20, 16, 12, 8, 4, 0, 0, 0, 0, 0]
 
 # Each frame counts as a quarter of a second. They come at once while beads are falling or hopping.
 HELPERS = """
@@ -54,13 +56,32 @@ class Tab:
             event = f"new KeyboardEvent('keydown', {{ key: {key!r}, bubbles: true }})"
             self.run(f"document.querySelector('main').dispatchEvent({event})")
 
-    # Puts all the beads in the middle bin, or in the one that these keys move to.
-    def draw(self, *keys):
+    def emulate(self, features):
+        call("Emulation.setEmulatedMedia", self.session,
+             features=[{"name": name, "value": value} for name, value in features.items()])
+
+    def watch_beads(self):
         time.sleep(0.5)
         self.click("Drop the beads")
         self.wait_for("document.querySelector('canvas.drawing')")
+
+    # Puts all the beads in the middle bin, or in the one that these keys move to.
+    def draw(self, *keys):
+        self.watch_beads()
         self.press(*keys, "ArrowUp")
         time.sleep(0.5)
+
+    # Each step of the up key is four beads of the bell.
+    def draw_bell(self):
+        self.press(*["ArrowLeft"] * 5)
+        for count in BELL[3:12]:
+            self.press(*["ArrowUp"] * (count // 4), "ArrowRight")
+
+    # The next page that this tab loads will find the bell on every board of the show.
+    def save_bells(self, show):
+        guesses = [base64.b64encode(bytes(BELL)).decode()] * 5
+        progress = json.dumps({"show": show, "guesses": guesses})
+        self.run(f"sessionStorage.setItem('progress', {progress!r})")
 
 
 def run_in_browser(play):

@@ -2,10 +2,8 @@
 """Plays the built site with forced colors, light and dark, which a page test can't turn on. What's
 legible is judged from the pixels of a screenshot, by WCAG's ratios of contrast.
 """
-import base64, json, sys, time
+import sys, time
 from chromium import Tab, call, run_in_browser
-
-BELL = [0, 0, 0, 4, 8, 12, 16, 20, 16, 12, 8, 4, 0, 0, 0, 0, 0]
 
 INSPECTOR = """
 const luminance = (color) => [0.2126, 0.7152, 0.0722].reduce((sum, weight, i) => {
@@ -98,9 +96,7 @@ def play(scheme):
         call("Input.dispatchMouseEvent", tab.session, type="mouseMoved", x=x, y=y)
 
     tab = Tab(2, INSPECTOR)
-    features = {"forced-colors": "active", "prefers-color-scheme": scheme}
-    call("Emulation.setEmulatedMedia", tab.session,
-         features=[{"name": name, "value": value} for name, value in features.items()])
+    tab.emulate({"forced-colors": "active", "prefers-color-scheme": scheme})
     call("Emulation.setDeviceMetricsOverride", tab.session,
          width=1100, height=900, deviceScaleFactor=1, mobile=False)
 
@@ -113,10 +109,7 @@ def play(scheme):
     tab.run("isHeld = () => button('Skip ahead')")
     inspect("the blank curtain", "document.querySelector('canvas.drawing')")
 
-    # Each step of the up key is four beads of the bell.
-    tab.press(*["ArrowLeft"] * 5)
-    for count in BELL[3:12]:
-        tab.press(*["ArrowUp"] * (count // 4), "ArrowRight")
+    tab.draw_bell()
     tab.click("Lift the curtain")
     inspect("the hops", "isHeld()")
     tab.click("Skip ahead")
@@ -137,8 +130,7 @@ def play(scheme):
     tab.click("Clear the record")
     inspect("the question", "button('Keep it')")
 
-    progress = json.dumps({"show": 2, "guesses": [base64.b64encode(bytes(BELL)).decode()] * 5})
-    tab.run(f"sessionStorage.setItem('progress', {progress!r})")
+    tab.save_bells(2)
     tab.run("location.search = '?show=2&beat=900'")
     inspect("the end of a show", "button('Five new boards') && document.querySelector('.slipped')")
     hover("nav button:nth-child(2)")
