@@ -2,7 +2,8 @@
 import ./hops { distance, fewest_hops }
 import ./humps {
   Humps, dips_at_valley, dips_within, has_dip_within, has_two_humps, holds_left_hump,
-  holds_right_hump, is_reading, leaves_out_a_hump, lies_between_humps, readings_of,
+  holds_right_hump, is_double_humped, is_reading, leaves_out_a_hump, lies_between_humps,
+  readings_of,
 }
 import ./outskirts { beads_on_fringes, outlying_beads }
 import ./pile { Bin, Pile, Stretch }
@@ -160,9 +161,8 @@ fn judge_shape(guess: Pile, heap: Pile) -> Shape {
 
   if guess == heap { return :exact }
   broad = judge_broadly(guess, heap)
-  readings = readings_of(heap)
-  if readings.is_empty() { return judge_drawn_valleys(guess, heap) else broad }
-  shape = judge_readings(guess, heap, readings) else return broad
+  if not is_double_humped(heap) { return judge_drawn_valleys(guess, heap) else broad }
+  shape = judge_readings(guess, heap, readings_of(heap)) else return broad
   if shape is :both_humps(_) and broad != :close { broad } else { shape }
 }
 
@@ -217,7 +217,7 @@ fn judge_readings(guess: Pile, heap: Pile, readings: [Humps]) -> Shape? {
     result is none
   }
 
-  is_one_mound = readings_of(guess).is_empty() and not has_dip_within(guess, heap)
+  is_one_mound = not is_double_humped(guess) and not has_dip_within(guess, heap)
   verdicts = readings.map(humps => judge_humps(guess, heap, humps, is_one_mound))
   prove every i in 0..readings.size { verdicts[i] == verdict_of(guess, heap, readings[i]) }
   if verdicts.first_where(said => said is some(:both_humps(_))) is some(caught) { return caught }

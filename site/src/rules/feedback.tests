@@ -230,7 +230,8 @@ fn model_shape(guess: Pile, heap: Pile) -> Shape {
 
 test "the verdict on the shape, with its side and its bins, agrees with a slow model" (show: u16) {
   for (guess, heap) in guesses_and_heaps(show) {
-    expect readings_of(heap) == model_readings(heap)
+    readings = model_readings(heap)
+    expect readings_of(heap) == readings and is_double_humped(heap) == not readings.is_empty()
     expect judge_shape(guess, heap) == model_shape(guess, heap)
   }
 }

@@ -1,5 +1,5 @@
 // The three mistakes that are counted, over a show or over the record.
-import ./humps { has_two_humps, readings_of }
+import ./humps { has_two_humps, is_double_humped }
 import ./outcome { Outcome }
 
 // How often the player made a mistake, out of the boards that gave them the chance to.
@@ -42,7 +42,7 @@ pub fn habits_in(outcomes: [Outcome]) -> List<Habit> {
     Habit {
       label: "You missed a second hump",
       times: all.count(feedback => feedback.shape.is_missed_hump()),
-      chances: outcomes.count(outcome => not readings_of(outcome.heap).is_empty()),
+      chances: outcomes.count(outcome => is_double_humped(outcome.heap)),
     },
   ]
   habits.filter(habit => habit.chances > 0)

@@ -108,6 +108,26 @@ spec fn is_fullest(pile: Pile, pair: Pair, first: Int, last: Int) -> Bool {
     })
 }
 
+pub fn is_double_humped(pile: Pile) -> Bool {
+  claim result == has_two_humps(pile)
+
+  for valley in 2..bin_count - 3 {
+    if parts_two_humps(pile, valley) { return true }
+  }
+
+  false
+}
+
+fn parts_two_humps(pile: Pile, valley: Pair) -> Bool {
+  require 2 <= valley < bin_count - 3
+  claim result == is_valley(pile.counts, valley)
+
+  left = fullest_pair(pile, 0, valley - 2)
+  right = fullest_pair(pile, valley + 2, bin_count - 2)
+  lower = min(beads_at(pile, left), beads_at(pile, right))
+  lower >= smallest_hump and 2 * beads_at(pile, valley) <= lower
+}
+
 // All of a pile's readings, from left to right.
 pub fn readings_of(pile: Pile) -> List<Humps> {
   claim result.is_empty() == not has_two_humps(pile)
@@ -135,10 +155,9 @@ fn humps_around(pile: Pile, valley: Pair) -> List<Humps> {
     result.has(humps) == (humps.valley == valley and are_fullest_humps(pile, humps))
   }
 
+  if not parts_two_humps(pile, valley) { return [] }
   lefts = fullest_pairs(pile, 0, valley - 2)
   rights = fullest_pairs(pile, valley + 2, bin_count - 2)
-  lower = min(beads_at(pile, lefts[0]), beads_at(pile, rights[0]))
-  if lower < smallest_hump or 2 * beads_at(pile, valley) > lower { return [] }
   prove every left in lefts {
     every right in rights { are_fullest_humps(pile, Humps { left, valley, right }) }
   }
@@ -168,18 +187,27 @@ pub fn Humps.depth(self, pile: Pile) -> Int {
 
 internal fn beads_at(pile: Pile, pair: Pair) -> Int { pile.counts[pair] + pile.counts[pair + 1] }
 
-fn fullest_pairs(pile: Pile, first: Pair, last: Pair) -> List<Pair> {
+fn fullest_pair(pile: Pile, first: Pair, last: Pair) -> Pair {
   require first <= last
-  claim not result.is_empty()
-  claim every pair: Pair { result.has(pair) == is_fullest(pile, pair, first, last) }
+  claim is_fullest(pile, result, first, last)
 
-  var fullest = List<Pair>(), top = first
+  var top = first
   for pair in first..=last {
     invariant is_fullest(pile, top, first, max(first, pair - 1))
 
     if beads_at(pile, pair) > beads_at(pile, top) { top = pair }
   }
 
+  top
+}
+
+fn fullest_pairs(pile: Pile, first: Pair, last: Pair) -> List<Pair> {
+  require first <= last
+  claim not result.is_empty()
+  claim every pair: Pair { result.has(pair) == is_fullest(pile, pair, first, last) }
+
+  top = fullest_pair(pile, first, last)
+  var fullest = List<Pair>()
   for pair in first..=last {
     invariant every other: Pair {
       fullest.has(other) == (first <= other < pair and beads_at(pile, other) == beads_at(pile, top))

@@ -1,5 +1,5 @@
 // Where a heap's outliers lie.
-import ./humps { has_two_humps, readings_of }
+import ./humps { has_two_humps, is_double_humped }
 import ./pile { Bin, Pile, Stretch, bin_count }
 
 // README.md's rule: outliers are the outermost beads on each side, up to eight of them, in bins
@@ -72,7 +72,7 @@ pub fn fringes(heap: Pile) -> List<Stretch> {
 
   proof sums_from_the_right(heap.counts, bin_count)
   prove any bin in 0..bin_count { heap.counts[bin] > 4 }
-  has_one_hump = readings_of(heap).is_empty()
+  has_one_hump = not is_double_humped(heap)
   islands = edges(heap, counts => cut_off_width(counts, has_one_hump))
 
   // The two sides can't meet, since most of the beads lie between them.

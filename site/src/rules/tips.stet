@@ -1,5 +1,5 @@
 // What to try next time, after a poor score.
-import ./humps { has_two_humps, readings_of }
+import ./humps { has_two_humps, is_double_humped }
 import ./outcome { Outcome }
 import ./rigging { Rigging }
 
@@ -15,7 +15,7 @@ pub fn tip_for(outcome: Outcome, rigging: Rigging) -> Text? {
 
   if outcome.score() <= worst_score_without_tip { return none }
   proof only_one_names_a_hump()
-  Text(advice(rigging, not readings_of(outcome.heap).is_empty()))
+  Text(advice(rigging, is_double_humped(outcome.heap)))
 }
 
 // A roof only makes a second hump likely, and now and then too few beads go the other way.
