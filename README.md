@@ -98,7 +98,7 @@ From here on, "the sketch" means its 100 beads, and not the line that was drawn.
 - **A sketch that's judged too far to one side is at least 0.6 bins that way,** and one that's judged too wide or too narrow is wider or narrower than the heap. That it takes over a quarter, so that a close sketch gets its tick, is only tested.
 - **The shape is judged in the order given under "How the shape is judged".** It's proved that every reading is found, and which reading's verdict wins. That the center comes before the width, that the leftmost reading gives the evidence, and the thresholds that this list doesn't give are only tested.
 - **Left and right are judged alike.** Mirroring both the heap and the sketch gives the same kind of verdict on the shape, with too far left and too far right swapped. The bins and counts that it names may differ. A mirrored line may not make quite the mirrored beads, since a tie in rounding goes to the left.
-- **Outliers** are the outermost beads, up to eight on each side, in bins that hold at most four. Their outskirts run from the wall to the last such bin. Those beyond an empty bin are *cut off*, and their outskirts run through it. In a heap without two humps, if 1 to 15 beads lie between a wall and two neighboring empty bins, they're all outliers and all cut off, however tall their bins, and their outskirts run through the innermost such pair. If any outliers are cut off, only those count.
+- **Outliers** are of three kinds, on each side of the heap. A *thin edge* is the outermost beads, up to eight, in bins that hold at most four. *Cut-off* beads are the part of a thin edge that lies beyond an empty bin. *Far-off* beads are 1 to 15 that lie beyond two neighboring empty bins, however tall their own bins, in a heap without two humps. If either side has cut-off or far-off beads, only those count. The *outskirts* are the outliers' bins, from the wall through the last bin of a thin edge, or through the innermost empty bin or pair that sets the others apart.
 - **The headline on outliers** says that they loomed too large just when the sketch has at least five more beads there than fell, and at least half as many again. They slipped your mind if at least three fell, and the sketch has under a third as many.
 - **The last ten** get the headline that they may have loomed too large just when their center is 0.4 bins or more to one side of the heap's, and the sketch's is 0.25 or more to the same side. One sketch can't show why it was drawn that way, so this and the verdict on outliers are only signs.
 - **A perfect guess is blamed for nothing.**

@@ -5,7 +5,7 @@ import ../rules/dance { Spot }
 import ../rules/feedback { drift, recent_count }
 import ../rules/findings { Topic }
 import ../rules/outcome { Outcome }
-import ../rules/outskirts { fringes }
+import ../rules/outskirts { outskirts_of }
 import ../rules/pegboard { Fall }
 import ../rules/pile { Pile, Stretch, bead_count }
 import ./brush { Glass, Pen, night }
@@ -19,11 +19,11 @@ const rim = 5.0
 pub fn paint(pen: Pen, topic: Topic, board: Board, outcome: Outcome) {
   match topic {
     :shape => paint_shape(pen, outcome)
-    :outliers => for fringe in fringes(outcome.heap) {
-      paint_stretch(pen, fringe, outcome)
+    :outliers => for stretch in outskirts_of(outcome.heap) {
+      paint_stretch(pen, stretch, outcome)
       pick_out(
         pen,
-        board.falls.filter(fall => fringe.start <= fall.bin < fringe.end),
+        board.falls.filter(fall => stretch.start <= fall.bin < stretch.end),
         board,
         outcome,
       )

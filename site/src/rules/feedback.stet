@@ -5,7 +5,7 @@ import ./humps {
   holds_right_hump, is_double_humped, is_reading, leaves_out_a_hump, lies_between_humps,
   readings_of,
 }
-import ./outskirts { beads_on_fringes, outlying_beads }
+import ./outskirts { beads_in_outskirts, outlying_beads }
 import ./pile { Bin, Pile, Stretch }
 
 pub const recent_count = 10
@@ -267,7 +267,7 @@ pub spec fn outliers_by_rule(guess: Pile, heap: Pile) -> Outliers {
 fn judge_outliers(guess: Pile, heap: Pile) -> Outliers {
   claim result == outliers_by_rule(guess, heap)
 
-  (drawn, fell) = (beads_on_fringes(guess, heap), beads_on_fringes(heap, heap))
+  (drawn, fell) = (beads_in_outskirts(guess, heap), beads_in_outskirts(heap, heap))
   if fell == 0 { return :absent }
   if drawn >= fell + 5 and 2 * drawn >= 3 * fell { return :inflated }
   if fell >= 3 and is_mostly_missing(drawn, fell) { :forgotten } else { :fair }

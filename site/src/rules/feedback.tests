@@ -1,4 +1,4 @@
-import ./outskirts { fringes }
+import ./outskirts { outskirts_of }
 import ./samples { guesses_and_heaps, landings_at, peak, pile_at }
 
 fn twins() -> Pile { pile_at(3, [5, 10, 10, 5, 0, 0, 10, 25, 25, 10]) }
@@ -90,7 +90,7 @@ test "a width is wrong once one pile is over a quarter wider than the other" {
 }
 
 test "outliers loom too large once five extra beads are drawn among them" {
-  expect fringes(peak()) == [Stretch { start: 0, end: 6 }, Stretch { start: 11, end: 17 }]
+  expect outskirts_of(peak()) == [Stretch { start: 0, end: 6 }, Stretch { start: 11, end: 17 }]
   expect judge_outliers(pile_at(5, [7, 10, 20, 27, 20, 10, 6]), peak()) == :inflated
   expect judge_outliers(pile_at(5, [6, 10, 20, 28, 20, 10, 6]), peak()) == :fair
   expect judge_outliers(pile_at(5, [1, 14, 20, 30, 20, 14, 1]), peak()) == :forgotten
@@ -111,7 +111,7 @@ test "three or more outliers are forgotten if under a third of them are drawn" {
 
 test "strays that fell clear of the heap are judged by themselves" {
   heap = pile_at(2, [3, 3, 7, 22, 28, 11, 12, 7, 3, 0, 0, 1, 1, 2])
-  expect fringes(heap) == [Stretch { start: 11, end: 17 }]
+  expect outskirts_of(heap) == [Stretch { start: 11, end: 17 }]
   expect judge_outliers(pile_at(4, [20, 20, 20, 20, 10, 0, 0, 0, 0, 5, 5]), heap) == :inflated
   expect judge_outliers(pile_at(3, [6, 10, 20, 20, 20, 10, 7, 7]), heap) == :forgotten
 }

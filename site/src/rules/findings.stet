@@ -2,7 +2,7 @@
 import ./feedback { Outliers, Recency, Shape, drift, is_about_right }
 import ./humps { has_two_humps, holds_left_hump, holds_right_hump, leaves_out_a_hump }
 import ./outcome { Outcome }
-import ./outskirts { beads_on_fringes }
+import ./outskirts { beads_in_outskirts }
 import ./pile { Stretch }
 
 pub type Topic = shape | outliers | recency
@@ -94,8 +94,8 @@ fn outlier_finding(outcome: Outcome) -> Finding {
     == (outcome.feedback.outliers == :inflated)
 
   outliers = outcome.feedback.outliers
-  fell = beads_on_fringes(outcome.heap, outcome.heap)
-  drawn = beads_on_fringes(outcome.guess, outcome.heap)
+  fell = beads_in_outskirts(outcome.heap, outcome.heap)
+  drawn = beads_in_outskirts(outcome.guess, outcome.heap)
   detail: Text = if outliers == :absent {
     "This heap has no thin edges."
   } else {

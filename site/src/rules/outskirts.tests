@@ -3,8 +3,8 @@ import ./samples { BoardNumber, heap_of, pile_at }
 // The outliers at each end of a heap that starts at bin 3. Its mirror image has to agree.
 fn outliers_of(counts: [Int]) -> List<Int> {
   (heap, mirror) = (pile_at(3, counts), pile_at(3, counts.reversed()))
-  found = fringes(heap).map(fringe => heap.beads_in(fringe))
-  expect fringes(mirror).map(fringe => mirror.beads_in(fringe)) == found.reversed()
+  found = outskirts_of(heap).map(stretch => heap.beads_in(stretch))
+  expect outskirts_of(mirror).map(stretch => mirror.beads_in(stretch)) == found.reversed()
   found
 }
 
@@ -42,26 +42,28 @@ test "beyond two empty bins, a bin of any height holds outliers, along with any 
 }
 
 test "a heap against a wall has no outliers on that side" {
-  expect fringes(pile_at(0, [98, 2])) == [Stretch { start: 1, end: 17 }]
-  expect fringes(pile_at(16, [100])).is_empty()
+  expect outskirts_of(pile_at(0, [98, 2])) == [Stretch { start: 1, end: 17 }]
+  expect outskirts_of(pile_at(16, [100])).is_empty()
 }
 
 // The number of outliers on each side of a real heap, and their first and last bins, counted
 // from 1.
-fn outskirts_of(show: Int, board: BoardNumber, counts: [Int]) -> List<(Int, Int, Int)> {
+fn outliers_on_board(show: Int, board: BoardNumber, counts: [Int]) -> List<(Int, Int, Int)> {
   heap = heap_of(show, board)
   expect heap.counts == counts
-  fringes(heap).map(fringe => (heap.beads_in(fringe), fringe.start + 1, fringe.end))
+  outskirts_of(heap).map(stretch => (heap.beads_in(stretch), stretch.start + 1, stretch.end))
 }
 
 test "up to 15 beads beyond two empty bins are all outliers, and a thin edge then isn't" {
-  expect outskirts_of(27, 2, [0, 2, 3, 4, 0, 0, 0, 0, 5, 15, 8, 20, 23, 12, 6, 2, 0]) == [(9, 1, 8)]
-  expect outskirts_of(1406, 5, [0, 0, 0, 6, 10, 23, 15, 17, 9, 4, 1, 0, 0, 5, 3, 6, 1])
+  expect outliers_on_board(27, 2, [0, 2, 3, 4, 0, 0, 0, 0, 5, 15, 8, 20, 23, 12, 6, 2, 0])
+    == [(9, 1, 8)]
+  expect outliers_on_board(1406, 5, [0, 0, 0, 6, 10, 23, 15, 17, 9, 4, 1, 0, 0, 5, 3, 6, 1])
     == [(15, 12, 17)]
 }
 
 test "sixteen far-off beads aren't all outliers, and nor is a second hump" {
-  expect outskirts_of(475, 3, [1, 3, 0, 4, 4, 4, 0, 0, 0, 0, 3, 13, 35, 26, 5, 2, 0]) == [(4, 1, 3)]
-  expect outskirts_of(296, 5, [0, 5, 5, 0, 0, 0, 2, 6, 7, 10, 27, 17, 14, 4, 3, 0, 0])
+  expect outliers_on_board(475, 3, [1, 3, 0, 4, 4, 4, 0, 0, 0, 0, 3, 13, 35, 26, 5, 2, 0])
+    == [(4, 1, 3)]
+  expect outliers_on_board(296, 5, [0, 5, 5, 0, 0, 0, 2, 6, 7, 10, 27, 17, 14, 4, 3, 0, 0])
     == [(7, 14, 17)]
 }
