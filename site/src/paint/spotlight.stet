@@ -2,12 +2,12 @@
 import browser
 import ../rules/board { Board }
 import ../rules/dance { Spot }
-import ../rules/feedback { drift, recent_count }
 import ../rules/findings { Topic }
 import ../rules/outcome { Outcome }
 import ../rules/outskirts { outskirts_of }
 import ../rules/pegboard { Fall }
 import ../rules/pile { Pile, Stretch, bead_count }
+import ../rules/recency { drift, recent_count }
 import ./brush { Glass, Pen, night }
 import ./geometry { Area, Point, bead_radius, bin_width, bin_x, bins }
 import ./unveiling

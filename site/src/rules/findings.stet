@@ -1,9 +1,12 @@
 // The feedback, in words.
-import ./feedback { Outliers, Recency, Shape, drift, is_about_right }
 import ./humps { has_two_humps, holds_left_hump, holds_right_hump, leaves_out_a_hump }
 import ./outcome { Outcome }
+import ./outliers { Outliers }
 import ./outskirts { beads_in_outskirts }
 import ./pile { Stretch }
+import ./recency { Recency, drift }
+import ./shape { Shape }
+import ./shape_spec { is_about_right }
 
 pub type Topic = shape | outliers | recency
 

@@ -1,13 +1,14 @@
 // The proof that left and right are judged alike. None of this runs.
-import ./feedback {
-  Shape, any_reading_blurs, any_reading_catches, any_reading_digs, every_reading_misses,
-  judge_center_and_width, verdict_of,
-}
 import ./hops { crossings, distance }
 import ./humps {
   Humps, Pair, are_fullest_humps, beads_at, dips_at, dips_within, has_two_humps, is_reading,
 }
 import ./pile { Pile, bead_count, bin_count }
+import ./shape { Shape, judge_center_and_width }
+import ./shape_spec {
+  any_reading_blurs, any_reading_catches, any_reading_digs, every_reading_misses, is_due,
+  verdict_of,
+}
 
 // The two get the same headline, with left and right swapped. Their evidence may differ, since
 // that's the leftmost reading's.
@@ -27,7 +28,7 @@ pub proof fn mirror_keeps_shape(guess: Pile, heap: Pile, guess_image: Pile, heap
   require mirrors(guess_image, guess) and mirrors(heap_image, heap)
   claim every shape: Shape {
     every other: Shape {
-      if shape.is_due(guess, heap) and other.is_due(guess_image, heap_image) {
+      if is_due(shape, guess, heap) and is_due(other, guess_image, heap_image) {
         are_alike(shape, other)
       }
     }

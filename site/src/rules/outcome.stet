@@ -1,9 +1,12 @@
 // A guess that has been marked. Every score and every piece of feedback on the page comes from one.
 import ./board { Board }
-import ./feedback { Feedback, judge, outliers_by_rule, recency_by_rule, recent_count }
+import ./feedback { Feedback, judge }
 import ./hops { Hop, distance, fewest_hops, turns_into }
 import ./humps { has_two_humps, leaves_out_a_hump }
+import ./outliers { outliers_by_rule }
 import ./pile { Bin, Pile, bead_count, bin_count }
+import ./recency { recency_by_rule, recent_count }
+import ./shape_spec { is_due, is_true_of }
 
 pub type Outcome {
   pub readonly guess: Pile,
@@ -18,8 +21,8 @@ pub type Outcome {
   }
   claim @hops.size == distance(@guess.counts, @heap.counts)
   claim if @feedback.shape.is_about_humps() { has_two_humps(@heap) }
-  claim @feedback.shape.is_true_of(@guess, @heap)
-  claim @feedback.shape.is_due(@guess, @heap)
+  claim is_true_of(@feedback.shape, @guess, @heap)
+  claim is_due(@feedback.shape, @guess, @heap)
   claim if leaves_out_a_hump(@guess, @heap) { @feedback.shape is :missed_hump(_, _) }
   claim (@feedback.shape == :exact) == (@guess == @heap)
   claim @feedback.outliers == outliers_by_rule(@guess, @heap)

@@ -5,6 +5,12 @@ pub const bin_count = 17
 
 pub type Bin = Int where 0 <= it < bin_count
 
+pub type Side = left | right
+
+internal fn side_of(offset: Int) -> Side {
+  if offset < 0 { :left } else { :right }
+}
+
 // The bins from `start` up to, but not including, `end`.
 pub data Stretch { start: Int, end: Int } where 0 <= start <= end <= bin_count
 
@@ -54,6 +60,8 @@ pub fn Pile.beads_in(self, stretch: Stretch) -> Int {
 
   @counts[stretch.start..stretch.end].sum()
 }
+
+internal fn is_mostly_missing(drawn: Int, fell: Int) -> Bool { 3 * drawn < fell }
 
 // Where the pile would balance, in hundredths of a bin from the middle of the first one.
 pub fn Pile.center(self) -> Int {

@@ -26,6 +26,11 @@ pub fn bell() -> Pile { pile_at(3, [4, 8, 12, 16, 20, 16, 12, 8, 4]) }
 // A single hump that's centered on bin 8, with four outliers on each side.
 pub fn peak() -> Pile { pile_at(4, [1, 3, 11, 20, 30, 20, 11, 3, 1]) }
 
+// A pile whose center is this many hundredths of a bin to the right of bin 8.
+pub fn leaning(hundredths: Int) -> Pile {
+  pile_at(7, [max(0, -hundredths), 100 - hundredths.abs(), max(0, hundredths)])
+}
+
 // Makes a pile from a generated list of any length, by going round it.
 pub fn pile_from(bins: [Bin]) -> Pile {
   if bins.is_empty() { return pile_at(8, [100]) }

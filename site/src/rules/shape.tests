@@ -1,5 +1,4 @@
-import ./outskirts { outskirts_of }
-import ./samples { guesses_and_heaps, landings_at, peak, pile_at }
+import ./samples { guesses_and_heaps, landings_at, leaning, peak, pile_at }
 
 fn twins() -> Pile { pile_at(3, [5, 10, 10, 5, 0, 0, 10, 25, 25, 10]) }
 
@@ -89,72 +88,10 @@ test "a width is wrong once one pile is over a quarter wider than the other" {
   expect judge_shape(narrow, pile_at(7, [26, 48, 26])) == :too_narrow
 }
 
-test "outliers loom too large once five extra beads are drawn among them" {
-  expect outskirts_of(peak()) == [Stretch { start: 0, end: 6 }, Stretch { start: 11, end: 17 }]
-  expect judge_outliers(pile_at(5, [7, 10, 20, 27, 20, 10, 6]), peak()) == :inflated
-  expect judge_outliers(pile_at(5, [6, 10, 20, 28, 20, 10, 6]), peak()) == :fair
-  expect judge_outliers(pile_at(5, [1, 14, 20, 30, 20, 14, 1]), peak()) == :forgotten
-}
-
-test "among many outliers, it also takes half as many again" {
-  heap = pile_at(6, [3, 3, 88, 3, 3])
-  expect judge_outliers(pile_at(7, [17, 83]), heap) == :fair
-  expect judge_outliers(pile_at(7, [18, 82]), heap) == :inflated
-}
-
-test "three or more outliers are forgotten if under a third of them are drawn" {
-  expect judge_outliers(pile_at(8, [100]), pile_at(7, [2, 98])) == :fair
-  expect judge_outliers(pile_at(8, [100]), pile_at(7, [3, 97])) == :forgotten
-  expect judge_outliers(pile_at(7, [1, 99]), pile_at(7, [3, 97])) == :fair
-  expect judge_outliers(pile_at(7, [1, 99]), pile_at(7, [4, 96])) == :forgotten
-}
-
-test "strays that fell clear of the heap are judged by themselves" {
-  heap = pile_at(2, [3, 3, 7, 22, 28, 11, 12, 7, 3, 0, 0, 1, 1, 2])
-  expect outskirts_of(heap) == [Stretch { start: 11, end: 17 }]
-  expect judge_outliers(pile_at(4, [20, 20, 20, 20, 10, 0, 0, 0, 0, 5, 5]), heap) == :inflated
-  expect judge_outliers(pile_at(3, [6, 10, 20, 20, 20, 10, 7, 7]), heap) == :forgotten
-}
-
-test "outliers aren't blamed if there weren't any" {
-  expect judge_outliers(pile_at(0, [10; 10]), pile_at(7, [25, 50, 25])) == :absent
-}
-
-test "the last beads are blamed only if they and the guess lean the same way" {
-  leftward = pile_at(6, [25, 50, 25])
-  expect judge_recency(leftward, peak(), landings_at(6, [5, 5])) == :followed(:left)
-  expect judge_recency(leftward, peak(), landings_at(9, [5, 5])) == :resisted(:right)
-  expect judge_recency(leftward, peak(), landings_at(7, [4, 4, 2])) == :typical
-  expect judge_recency(pile_at(7, [30, 50, 20]), peak(), landings_at(6, [5, 5])) == :resisted(:left)
-}
-
-// A pile whose center is this many hundredths of a bin to the right of bin 8.
-fn leaning(hundredths: Int) -> Pile {
-  pile_at(7, [max(0, -hundredths), 100 - hundredths.abs(), max(0, hundredths)])
-}
-
 test "a guess is too far to one side once its center is 0.6 bins off" {
   expect judge_shape(leaning(59), peak()) == :too_narrow
   expect judge_shape(leaning(60), peak()) == :shifted(:right)
   expect judge_shape(leaning(-60), peak()) == :shifted(:left)
-}
-
-test "the last ten lean once they're 0.4 bins from the heap's center" {
-  last_ten = landings_at(8, [10])
-  expect judge(leaning(39), leaning(39), last_ten).recency == :typical
-  expect judge(leaning(40), leaning(40), last_ten).recency == :resisted(:left)
-  expect judge(leaning(-39), leaning(-39), last_ten).recency == :typical
-  expect judge(leaning(-40), leaning(-40), last_ten).recency == :resisted(:right)
-}
-
-test "a sketch follows them once it leans 0.25 bins the same way" {
-  (leftward, rightward) = (landings_at(7, [4, 6]), landings_at(8, [6, 4]))
-  expect judge(leaning(-24), peak(), leftward).recency == :resisted(:left)
-  expect judge(leaning(-25), peak(), leftward).recency == :followed(:left)
-  expect judge(leaning(25), peak(), leftward).recency == :resisted(:left)
-  expect judge(leaning(24), peak(), rightward).recency == :resisted(:right)
-  expect judge(leaning(25), peak(), rightward).recency == :followed(:right)
-  expect judge(leaning(-25), peak(), rightward).recency == :resisted(:right)
 }
 
 // README.md's rules for the shape, done slowly. They share no code with humps.stet.
