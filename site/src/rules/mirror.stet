@@ -4,7 +4,7 @@ import ./humps {
   Humps, Pair, are_fullest_humps, beads_at, dips_at, dips_within, has_two_humps, is_reading,
 }
 import ./pile { Pile, bead_count, bin_count }
-import ./shape { Shape, judge_center_and_width }
+import ./shape { Shape, center_or_width_fault }
 import ./shape_spec {
   any_reading_blurs, any_reading_catches, any_reading_digs, every_reading_misses, is_due,
   verdict_of,
@@ -35,8 +35,8 @@ pub proof fn mirror_keeps_shape(guess: Pile, heap: Pile, guess_image: Pile, heap
   }
 
   prove are_alike(
-    judge_center_and_width(guess_image, heap_image),
-    judge_center_and_width(guess, heap),
+    center_or_width_fault(guess_image, heap_image) else :close,
+    center_or_width_fault(guess, heap) else :close,
   ) by {
     mirror_keeps_measures(guess, guess_image)
     mirror_keeps_measures(heap, heap_image)

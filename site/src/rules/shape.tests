@@ -12,7 +12,7 @@ test "a hump that wasn't drawn is named by its side" {
 test "a hump is missed if under a third of its side is drawn" {
   expect judge_shape(pile_at(5, [9, 0, 0, 0, 0, 91]), twins()) is :missed_hump(:left, _)
   third = pile_at(5, [10, 0, 0, 0, 0, 90])
-  expect judge_readings(third, twins(), readings_of(twins())) is some(:both_humps(_))
+  expect verdict_of_all_readings(third, twins()) is some(:both_humps(_))
   expect judge_shape(third, twins()) == :shifted(:right)
 }
 

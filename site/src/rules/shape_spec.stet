@@ -5,7 +5,7 @@ import ./humps {
   lies_between_humps,
 }
 import ./pile { Pile }
-import ./shape { Shape, judge_center_and_width, judge_humps }
+import ./shape { Shape, center_or_width_fault, verdict_of_one_reading }
 
 // What has to be true of two piles for this to be said of them.
 pub spec fn is_true_of(shape: Shape, guess: Pile, heap: Pile) -> Bool {
@@ -43,15 +43,12 @@ pub spec fn is_about_right(guess: Pile, heap: Pile) -> Bool {
     and 4 * (guess.spread() - heap.spread()).abs() <= min(guess.spread(), heap.spread())
 }
 
-// Which of the verdicts that are true of two piles is the one to give.
+// Which of the verdicts that are true of two piles is the one to give. It takes shape.stet's word
+// on the center, the width and each reading. `is_true_of` and the tests' slow model check those.
 internal spec fn is_due(shape: Shape, guess: Pile, heap: Pile) -> Bool {
-  fit = judge_center_and_width(guess, heap)
-  broad: Shape = if fit == :close and distance(guess.counts, heap.counts) > 90 {
-    :different
-  } else {
-    fit
-  }
-
+  is_poor = distance(guess.counts, heap.counts) > 90
+  broad = center_or_width_fault(guess, heap)
+    else if is_poor { Shape.different } else { Shape.close }
   if guess == heap { return shape == :exact }
   if any_reading_catches(guess, heap) {
     return if broad == :close { shape is :both_humps(_) } else { shape == broad }
@@ -67,7 +64,8 @@ internal spec fn is_due(shape: Shape, guess: Pile, heap: Pile) -> Bool {
 internal spec fn verdict_of(guess: Pile, heap: Pile, humps: Humps) -> Shape? {
   opaque
 
-  judge_humps(guess, heap, humps, not has_two_humps(guess) and not dips_within(guess, heap))
+  is_one_mound = not has_two_humps(guess) and not dips_within(guess, heap)
+  verdict_of_one_reading(guess, heap, humps, is_one_mound)
 }
 
 internal spec fn any_reading_catches(guess: Pile, heap: Pile) -> Bool {
