@@ -12,15 +12,15 @@ pub fn fewest_hops(guess: Pile, truth: Pile) -> List<Hop> {
     if turns_into(guess.counts, other, truth.counts) { result.size <= other.size }
   }
 
-  claim result.size == distance(guess.counts, truth.counts)
+  claim result.size == hops_apart(guess.counts, truth.counts)
   claim result.is_empty() == (guess.counts == truth.counts)
   claim terminates
 
   var counts = copy guess.counts, hops = List<Hop>()
   while next_source(counts, truth.counts, hops.last()?.to) is some(from) {
     invariant are_comparable(counts, truth.counts) and turns_into(guess.counts, hops, counts)
-    invariant hops.size + distance(counts, truth.counts) == distance(guess.counts, truth.counts)
-    decreases distance(counts, truth.counts)
+    invariant hops.size + hops_apart(counts, truth.counts) == hops_apart(guess.counts, truth.counts)
+    decreases hops_apart(counts, truth.counts)
 
     hop = helpful_hop(counts, truth.counts, from)
     counts[hop.from] -= 1
@@ -58,7 +58,7 @@ fn next_source(counts: [Int], truth: [Int], landed: Bin?) -> Bin? {
 fn helpful_hop(counts: [Int], truth: [Int], from: Bin) -> Hop {
   proved require are_comparable(counts, truth) and counts[from] > truth[from]
   claim result.from == from
-  claim distance(after_hop(counts, result), truth) == distance(counts, truth) - 1
+  claim hops_apart(after_hop(counts, result), truth) == hops_apart(counts, truth) - 1
 
   is_left_short = counts[..from].sum() < truth[..from].sum()
   hop = Hop { from, to: if is_left_short { from - 1 } else { from + 1 } }
@@ -106,7 +106,7 @@ internal spec fn crossings(counts: [Int], truth: [Int], wall: Int) -> Int {
 }
 
 // What the fewest hops come to.
-internal spec fn distance(counts: [Int], truth: [Int]) -> Int {
+internal spec fn hops_apart(counts: [Int], truth: [Int]) -> Int {
   claim result >= 0
   claim if counts == truth { result == 0 }
 
@@ -121,15 +121,15 @@ proof fn equal_if_none_to_spare(counts: [Int], truth: [Int]) {
   if counts.size > 0 { equal_if_none_to_spare(counts[1..], truth[1..]) }
 }
 
-// A hop crosses just one wall, so it changes just one term of the distance.
+// A hop crosses just one wall, so it changes just one term of `hops_apart`.
 proof fn hop_crosses_one_wall(counts: [Int], truth: [Int], hop: Hop) {
   require counts.size == bin_count and truth.size == bin_count
 
   spec moved = after_hop(counts, hop)
   spec crossed = max(hop.from, hop.to)
   claim moved[..crossed].sum() == counts[..crossed].sum() + hop.from - hop.to
-  claim distance(moved, truth) - crossings(moved, truth, crossed)
-    == distance(counts, truth) - crossings(counts, truth, crossed)
+  claim hops_apart(moved, truth) - crossings(moved, truth, crossed)
+    == hops_apart(counts, truth) - crossings(counts, truth, crossed)
 
   sum_differs_at(
     range_list(0, bin_count),
@@ -139,10 +139,10 @@ proof fn hop_crosses_one_wall(counts: [Int], truth: [Int], hop: Hop) {
   )
 }
 
-// No hop can shorten the distance by more than one.
+// No hop can bring two piles more than one hop closer.
 proof fn no_shortcut(counts: [Int], hops: [Hop], truth: [Int]) {
   require counts.size == bin_count and truth.size == bin_count
-  claim distance(counts, truth) <= hops.size + distance(after_hops(counts, hops), truth)
+  claim hops_apart(counts, truth) <= hops.size + hops_apart(after_hops(counts, hops), truth)
 
   if hops.last() is some(last) {
     earlier = hops[..hops.size - 1]

@@ -1,5 +1,5 @@
 // The proof that left and right are judged alike. None of this runs.
-import ./hops { crossings, distance }
+import ./hops { crossings, hops_apart }
 import ./humps {
   Humps, Pair, are_fullest_humps, beads_at, dips_at, dips_within, has_two_humps, is_reading,
 }
@@ -42,7 +42,8 @@ pub proof fn mirror_keeps_shape(guess: Pile, heap: Pile, guess_image: Pile, heap
     mirror_keeps_measures(heap, heap_image)
   }
 
-  prove distance(guess_image.counts, heap_image.counts) == distance(guess.counts, heap.counts) by {
+  prove hops_apart(guess_image.counts, heap_image.counts)
+      == hops_apart(guess.counts, heap.counts) by {
     mirror_keeps_score(guess, heap, guess_image, heap_image, bin_count)
   }
 
@@ -162,7 +163,7 @@ proof fn mirror_keeps_score(
   end: Int,
 ) {
   require mirrors(guess_image, guess) and mirrors(heap_image, heap) and 1 <= end <= bin_count
-  claim distance(guess_image.counts, heap_image.counts)
+  claim hops_apart(guess_image.counts, heap_image.counts)
     == crossings_before(guess, heap, end)
       + crossings_before(guess_image, heap_image, bin_count + 1 - end)
 
@@ -183,8 +184,8 @@ proof fn mirror_keeps_moments(pile: Pile, image: Pile, point: Int, end: Int) {
   spec opposite = 100 * (bin_count - 1) - point
   claim image.moment(bin_count) - image.moment(bin_count - end)
     == (bin_count - 1) * pile.counts[..end].sum() - pile.moment(end)
-  claim image.distance(opposite, bin_count) - image.distance(opposite, bin_count - end)
-    == pile.distance(point, end)
+  claim image.deviation(opposite, bin_count) - image.deviation(opposite, bin_count - end)
+    == pile.deviation(point, end)
 
   if end > 0 {
     mirror_keeps_moments(pile, image, point, end - 1)

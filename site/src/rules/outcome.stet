@@ -1,7 +1,7 @@
 // A guess that has been marked. Every score and every piece of feedback on the page comes from one.
 import ./board { Board }
 import ./feedback { Feedback, judge }
-import ./hops { Hop, distance, fewest_hops, turns_into }
+import ./hops { Hop, fewest_hops, hops_apart, turns_into }
 import ./humps { has_two_humps, leaves_out_a_hump }
 import ./outliers { outliers_by_rule }
 import ./pile { Bin, Pile, bead_count, bin_count }
@@ -19,7 +19,7 @@ pub type Outcome {
   claim every other: List<Hop> {
     if turns_into(@guess.counts, other, @heap.counts) { @hops.size <= other.size }
   }
-  claim @hops.size == distance(@guess.counts, @heap.counts)
+  claim @hops.size == hops_apart(@guess.counts, @heap.counts)
   claim if @feedback.shape.is_about_humps() { has_two_humps(@heap) }
   claim is_true_of(@feedback.shape, @guess, @heap)
   claim is_due(@feedback.shape, @guess, @heap)

@@ -82,7 +82,7 @@ pub fn Pile.center(self) -> Int {
 
 // How far the average bead is from the center, in hundredths of a bin.
 pub fn Pile.spread(self) -> Int {
-  claim result == @distance(@center(), bin_count) / 100
+  claim result == @deviation(@center(), bin_count) / 100
   claim result >= 0
   claim never panics
 
@@ -90,7 +90,7 @@ pub fn Pile.spread(self) -> Int {
   var total = 0
   for bin, count in @counts {
     invariant 0 <= total <= 100 * bin_count * @counts[..bin].sum()
-    invariant total == @distance(center, bin)
+    invariant total == @deviation(center, bin)
 
     total += (100 * bin - center).abs() * count
   }
@@ -98,11 +98,12 @@ pub fn Pile.spread(self) -> Int {
   total / bead_count
 }
 
-// What the bins before `end` add to the center, and to the distance from a point.
+// What the bins before `end` add to the center.
 internal spec fn Pile.moment(self, end: Int) -> Int {
   range_list(0, end).sum(bin => bin * (@counts.get(bin) else 0))
 }
 
-internal spec fn Pile.distance(self, point: Int, end: Int) -> Int {
+// How far the beads before `end` are from a point, added up, in hundredths of a bin.
+internal spec fn Pile.deviation(self, point: Int, end: Int) -> Int {
   range_list(0, end).sum(bin => (100 * bin - point).abs() * (@counts.get(bin) else 0))
 }

@@ -1,5 +1,5 @@
 // What a verdict on the shape has to be true of, and which one is due. None of this runs.
-import ./hops { distance }
+import ./hops { hops_apart }
 import ./humps {
   Humps, dips_within, has_two_humps, holds_left_hump, holds_right_hump, is_reading,
   lies_between_humps,
@@ -34,7 +34,7 @@ pub spec fn is_true_of(shape: Shape, guess: Pile, heap: Pile) -> Bool {
 
 // What it takes to get a tick.
 internal spec fn is_a_likeness(guess: Pile, heap: Pile) -> Bool {
-  is_about_right(guess, heap) and distance(guess.counts, heap.counts) <= 90
+  is_about_right(guess, heap) and hops_apart(guess.counts, heap.counts) <= 90
 }
 
 // The centers are under 0.6 bins apart, and neither pile is over a quarter wider than the other.
@@ -46,7 +46,7 @@ pub spec fn is_about_right(guess: Pile, heap: Pile) -> Bool {
 // Which of the verdicts that are true of two piles is the one to give. It takes shape.stet's word
 // on the center, the width and each reading. `is_true_of` and the tests' slow model check those.
 internal spec fn is_due(shape: Shape, guess: Pile, heap: Pile) -> Bool {
-  is_poor = distance(guess.counts, heap.counts) > 90
+  is_poor = hops_apart(guess.counts, heap.counts) > 90
   broad = center_or_width_fault(guess, heap)
     else if is_poor { Shape.different } else { Shape.close }
   if guess == heap { return shape == :exact }
