@@ -13,7 +13,6 @@ import ./panel { Panel }
 import ./rules/play { Play }
 import ./speaker { Speaker, WebAudio }
 import ./stage { Stage }
-import ./viewport  // Its tasks start with the page.
 
 with Speaker = WebAudio {}
 

@@ -3,6 +3,7 @@ import ./game
 import ./rules/board { boards_in_show }
 import ./rules/outcome { Outcome }
 import ./rules/pile { Pile, bin_count }
+import ./viewport
 
 pub view Lineup() {
   <nav aria-label="Boards">
@@ -29,7 +30,7 @@ view Miniature(position: Int) {
     disabled={@outcome is none or game.phase is not :ready | :judged}
     on.click={
       game.bring_on(position)
-      Window.scroll_into_view("stage")
+      viewport.show_cabinet()
     }
   >
     if @outcome is some(outcome) {

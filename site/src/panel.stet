@@ -8,6 +8,7 @@ import ./review { Review }
 import ./rules/board { boards_in_show }
 import ./rules/pile { bead_count }
 import ./rules/round { Pace }
+import ./viewport
 
 pub view Panel() {
   <section class="panel">
@@ -61,7 +62,7 @@ view Ready() {
       autofocus
       on.click={
         game.release_beads()
-        Window.scroll_into_view("stage")
+        viewport.follow_slot()
       }
     >
       <Icon name={icons.play}/>"Drop the beads"

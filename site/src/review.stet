@@ -5,6 +5,7 @@ import ./rules/findings { findings_for, rating }
 import ./rules/outcome { Outcome }
 import ./rules/rigging { Rigging }
 import ./rules/tips { tip_for }
+import ./viewport
 
 pub view Review(outcome: Outcome, rigging: Rigging) {
   <div class="verdict">
@@ -23,7 +24,7 @@ pub view Review(outcome: Outcome, rigging: Rigging) {
         aria-pressed={finding.topic == game.topic}
         on.click={
           game.choose_topic(finding.topic)
-          Window.scroll_into_view("stage")
+          viewport.show_cabinet()
         }
       >
         <Icon name={if finding.is_fault { icons.circle_alert } else { icons.circle_check }}/>

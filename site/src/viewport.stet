@@ -1,4 +1,4 @@
-// Keeps the slot in view while the beads fall, in a window that's too short for the whole cabinet.
+// All of the page's scrolling: to the cabinet, and to its slot in a window that's too short for it.
 import browser
 import page
 import ./game
@@ -7,28 +7,45 @@ import ./paint/geometry { cabinet, slot }
 // How far the page has been scrolled for the slot's sake, since the player last scrolled it.
 var detour = 0.0
 
-task follow_slot {
-  run while game.phase == :watching
+pub fn show_cabinet() { Window.scroll_into_view("stage") }
 
-  // By now "Drop the beads" has scrolled to the cabinet.
+// Shows the cabinet, and then keeps its slot in view for as long as the beads fall, unless the
+// player scrolls away from it.
+pub action follow_slot() {
+  restart if running
+
+  show_cabinet()
   _ = await Window.next_frame()
-  var size = Window.size(), top = window.scroll_y, has_looked_away = false
-  loop {
-    // Zooming or turning the window can scroll it too.
-    if window.scroll_y != top and Window.size() == size {
+  var last = current_framing(), has_looked_away = false
+  while game.phase == :watching {
+    if has_player_scrolled_since(last) {
       has_looked_away = distance_to_slot() is not none
       @detour = 0.0
     }
 
-    (size, top) = (Window.size(), window.scroll_y)
-    if not has_looked_away and distance_to_slot() is some(distance) {
-      window.scroll_by(0.0, distance)
-      @detour += window.scroll_y - top
-      top = window.scroll_y
-    }
-
+    if not has_looked_away { detour_to_slot() }
+    last = current_framing()
     _ = await Window.next_frame()
   }
+}
+
+// The window's size, and how far down the page is scrolled.
+data Framing { size: (Int, Int), top: F64 }
+
+fn current_framing() -> Framing { Framing { size: Window.size(), top: window.scroll_y } }
+
+// Zooming or turning the window can scroll the page too, which isn't the player's doing.
+fn has_player_scrolled_since(last: Framing) -> Bool {
+  now = current_framing()
+  now.top != last.top and now.size == last.size
+}
+
+// The page may end short of the whole distance, so this counts how far it really went.
+fn detour_to_slot() {
+  distance = distance_to_slot() else return
+  top = window.scroll_y
+  window.scroll_by(0.0, distance)
+  @detour += window.scroll_y - top
 }
 
 // Staying on the slot could leave the curtain's floor out of reach.
