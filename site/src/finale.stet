@@ -5,13 +5,13 @@ import widgets/toasts
 import ./game
 import ./memory
 import ./rules/board { boards_in_show }
-import ./rules/findings { rating }
+import ./rules/findings { in_hops, rating }
 
 pub view Finale() {
   live total = game.show.total()
 
   <div class="verdict">
-    <h2 class="score">{@total.with_noun("hop", "hops")}</h2>
+    <h2 class="score">{in_hops(@total)}</h2>
     <p class="rating">{rating(@total.ceil_div(boards_in_show))}</p>
   </div>
   <p class="summary">

@@ -3,7 +3,7 @@ import extra/data_table
 import widgets/dialog
 import ./game
 import ./memory
-import ./rules/findings { rating }
+import ./rules/findings { in_hops, rating }
 import ./rules/habits { Habit }
 import ./rules/report { Kind, Report, report_on }
 
@@ -19,7 +19,7 @@ pub view Ledger() {
         <Chart scores={report.scores}/>
         if report.trend is some(trend) {
           <p class="trend">
-            "Your latest ten boards averaged {hops(trend.latest)}, against {trend.before.with_commas()} for the ten before."
+            "Your latest ten boards averaged {in_hops(trend.latest)}, against {trend.before.with_commas()} for the ten before."
           </p>
         }
         <Kinds kinds={report.kinds}/>
@@ -56,7 +56,7 @@ view Overview(report: Report) {
   <div class="overview">
     <p>
       <strong>{report.scores.size.with_noun("board", "boards")}</strong>", with an average of "
-      <strong>{hops(report.average)}</strong>
+      <strong>{in_hops(report.average)}</strong>
     </p>
     <p class="rating">{rating(report.average)}</p>
   </div>
@@ -66,12 +66,12 @@ view Chart(scores: List<Int>) {
   live highest = scores.max() else panic("no scores")
 
   <div class="chart">
-    <small aria-hidden="true">{hops(@highest)}</small>
+    <small aria-hidden="true">{in_hops(@highest)}</small>
     <ol aria-label="Your scores, oldest first">
       for i, score in scores key i {
-        <li data-tip={hops(score)}>
+        <li data-tip={in_hops(score)}>
           <i style.height="{if score == 0 { 0 } else { 100 * score / @highest }}%"></i>
-          <span class="sr-only">{hops(score)}</span>
+          <span class="sr-only">{in_hops(score)}</span>
         </li>
       }
     </ol>
@@ -102,5 +102,3 @@ view Habits(habits: List<Habit>) {
     }
   </ul>
 }
-
-fn hops(count: Int) -> Text { count.with_noun("hop", "hops") }

@@ -1,6 +1,7 @@
 // The show's five boards in miniature. One that has been played can be brought back for a look.
 import ./game
 import ./rules/board { boards_in_show }
+import ./rules/findings { in_hops }
 import ./rules/outcome { Outcome }
 import ./rules/pile { Pile, bin_count }
 import ./viewport
@@ -21,7 +22,7 @@ view Miniature(position: Int) {
     game.show.outcomes.get(position)
   }
 
-  live caption = @outcome.map(outcome => outcome.score().with_noun("hop", "hops"))
+  live caption = @outcome.map(outcome => in_hops(outcome.score()))
 
   <button
     class="plain"

@@ -6,6 +6,7 @@ import ./game
 import ./memory
 import ./review { Review }
 import ./rules/board { boards_in_show }
+import ./rules/findings { in_hops }
 import ./rules/pile { bead_count }
 import ./rules/round { Pace }
 import ./viewport
@@ -45,7 +46,7 @@ view Introduction() {
 view Ready() {
   if game.rival_total is some(total) {
     <p class="challenge">
-      "A friend took {total.with_noun("hop", "hops")} over these five boards. Can you beat that?"
+      "A friend took {in_hops(total)} over these five boards. Can you beat that?"
     </p>
   }
   if game.position == 0 {
@@ -124,7 +125,7 @@ view Drawing() {
 view Lifting() {
   live hops = game.round.hops_made()
 
-  <h2 class="score">{@hops.with_noun("hop", "hops")}</h2>
+  <h2 class="score">{in_hops(@hops)}</h2>
   <p>
     <span class="yours">"Your spare beads"</span>" take the shortest way to the gaps in "
     <span class="real">"the real heap"</span>". Each hop into the next bin counts as one."

@@ -1,7 +1,7 @@
 // The score for a board, what went right and wrong, and what to try next time.
 import icons { Icon }
 import ./game
-import ./rules/findings { findings_for, rating }
+import ./rules/findings { findings_for, in_hops, rating }
 import ./rules/outcome { Outcome }
 import ./rules/rigging { Rigging }
 import ./rules/tips { tip_for }
@@ -9,7 +9,7 @@ import ./viewport
 
 pub view Review(outcome: Outcome, rigging: Rigging) {
   <div class="verdict">
-    <h2 class="score">{outcome.score().with_noun("hop", "hops")}</h2>
+    <h2 class="score">{in_hops(outcome.score())}</h2>
     <p class="rating">{rating(outcome.score())}</p>
   </div>
   <p>

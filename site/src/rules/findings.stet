@@ -148,5 +148,7 @@ table recency_title(recency: Recency) -> Str {
   :resisted(_) => "The last ten beads didn't sway you"
 }
 
+pub fn in_hops(count: Int) -> Text { count.with_noun("hop", "hops") }
+
 fn beads(count: Int) -> Text { count.with_noun("bead", "beads") }
 fn in_bins(hundredths: Int) -> Text { "{(F64(hundredths.abs()) / 100.0).to_fixed(1)} bins" }

@@ -173,3 +173,9 @@ test "a shape keeps its tick at 90 hops, and loses it at 91" {
   expect review_of(board_of(141, 5), [0, 1, 2, 2, 5, 6, 9, 11, 12, 12, 12, 9, 8, 5, 3, 2, 1])
     == "91 {different}"
 }
+
+test in_hops {
+  0    => "0 hops"
+  1    => "1 hop"
+  1136 => "1,136 hops"
+}
