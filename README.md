@@ -152,4 +152,4 @@ Nothing tests that the sound comes back after a phone suspends it. It's checked 
 
 site/src/rules has the rules, with no vars or views, and site/src/paint draws the canvas. rules/mirror.stet is all proof, so nothing imports it. rules/record.stet says what the record keeps, rules/report.stet works out its figures, and ledger.stet shows them. game.stet has the state, memory.stet has what's saved, and the files beside them have the views, the keys, the scrolling and the sound. Every move goes through rules/play.stet, which holds a show and its round together. What would give a heap away is `internal` to the rules, or is limited in package.stet.
 
-It uses Stet's look, icons, dialog, toasts, tooltips and shortcuts, and `data_table` for the record's kinds of board. The findings and the boards aren't `tabs`, since all three findings are read together, and a board can only be picked between rounds. The habits aren't a `data_table`, since they're three sentences with nothing to sort or filter. Stet has no part for a chart, so that's a list of bars.
+It uses Stet's look, icons, dialog, toasts, tooltips and shortcuts. The findings and the boards aren't `tabs`, since all three findings are read together, and a board can only be picked between rounds. The record's kinds of board are a plain table, since `data_table` added 27 KB to the download for five rows with nothing to sort or filter. The habits aren't one either, since they're three sentences. Stet has no part for a chart, so that's a list of bars.

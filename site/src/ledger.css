@@ -19,7 +19,16 @@ h2:focus { outline: none }
 .chart i { position: absolute; inset: auto 12% 0; max-width: 2.5rem; min-height: 2px; margin: auto; background: var(--amber) }
 .chart li:hover i { background: var(--chalk) }
 
-.kinds :global(:is(tr, th, td)) { height: 2rem; padding-block: 0; background: none }
+/* The padding keeps the focus ring clear of the words. */
+.kinds { margin-inline: -0.625rem; padding-inline: 0.625rem; overflow: auto }
+.kinds :is(th, td) { height: 2rem; padding: 0 0.75rem; vertical-align: middle; white-space: nowrap }
+.kinds tr > :first-child { padding-left: 0 }
+.kinds tr > :last-child { padding-right: 0 }
+
+/* This line takes no room from the headers. Paper keeps the look's, since shadows don't print. */
+@media screen {
+  .kinds th { border: 0; box-shadow: 0 1px var(--input) }
+}
 
 .standings { margin: 0; padding: 0; list-style: none }
 .standings li { display: flex; gap: 1rem; justify-content: space-between; margin: 0; padding: 0.3rem 0 }

@@ -1,5 +1,4 @@
 // The dialog that shows the player's record.
-import extra/data_table
 import widgets/dialog
 import ./game
 import ./memory
@@ -82,14 +81,27 @@ view Chart(scores: List<Int>) {
 }
 
 view Kinds(kinds: List<Kind>) {
-  live columns = [
-    data_table.column("title", "Kind of board", sortable: false),
-    data_table.column("boards", "Boards", sortable: false),
-    data_table.column("average", "Average", sortable: false),
-  ]
-  live table = data_table.table(kinds, kind => kind.title, @columns)
-
-  <data_table.Table table={@table} label="Kinds of board" cards={false} class="kinds"/>
+  // With large text on a phone this scrolls sideways, so the keys have to be able to reach it.
+  <div class="kinds" role="region" aria-label="Kinds of board" tabindex="0">
+    <table aria-label="Kinds of board">
+      <thead>
+        <tr>
+          <th scope="col">"Kind of board"</th>
+          <th scope="col" class="number">"Boards"</th>
+          <th scope="col" class="number">"Average"</th>
+        </tr>
+      </thead>
+      <tbody>
+        for kind in kinds key kind.title {
+          <tr>
+            <td>{kind.title}</td>
+            <td class="number">{kind.boards}</td>
+            <td class="number">{kind.average}</td>
+          </tr>
+        }
+      </tbody>
+    </table>
+  </div>
 }
 
 view Habits(habits: List<Habit>) {

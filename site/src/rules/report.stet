@@ -1,6 +1,5 @@
 // The figures that the record shows. No score is saved: each guess is marked again, as it was when
 // its curtain lifted.
-import fields
 import ./board { boards_for_show }
 import ./habits { Habit, habits_in }
 import ./humps { has_two_humps }
@@ -22,7 +21,6 @@ pub data Report {
 pub data Trend { latest: Int, before: Int }
 
 pub data Kind { title: Text, boards: Int, average: Int }
-pub Kind is fields.Fields
 
 data Marked { rigging: Rigging, outcome: Outcome }
 
