@@ -17,10 +17,18 @@ window.button = (label) => [...document.querySelectorAll("button:enabled")]
 def call(method, session={}, **params):
     browser.stdin.write(json.dumps({"id": 1, "method": method, "params": params, **session}) + "\0")
     browser.stdin.flush()
-    while True:
-        reply = json.loads("".join(iter(lambda: browser.stdout.read(1) or "\0", "\0")))
+    for reply in messages:
         if "id" in reply:
             return reply.get("result", {})
+    sys.exit("Chromium has gone.")
+
+
+# A recording takes megabytes, so the pipe is read in large pieces.
+def read_messages():
+    rest = b""
+    while piece := os.read(browser.stdout.fileno(), 1 << 20):
+        *whole, rest = (rest + piece).split(b"\0")
+        yield from map(json.loads, whole)
 
 
 class Tab:
@@ -85,7 +93,7 @@ class Tab:
 
 
 def run_in_browser(play):
-    global browser, server
+    global browser, messages, server
     site = functools.partial(http.server.SimpleHTTPRequestHandler, directory=os.environ["SITE"])
     server = http.server.ThreadingHTTPServer(("127.0.0.1", 0), site)
     threading.Thread(target=server.serve_forever, daemon=True).start()
@@ -99,8 +107,9 @@ def run_in_browser(play):
             "sh", "-c", 'exec "$0" "$@" 3<&0 4>&1 >/dev/null 2>&1', chromium, "--headless", *flags,
             "--disable-background-networking", "--remote-debugging-pipe", f"--user-data-dir={profile}",
         ], stdin=subprocess.PIPE, stdout=subprocess.PIPE, encoding="utf-8")
+        messages = read_messages()
         try:
-            play()
+            return play()
         finally:
             browser.terminate()
             browser.wait()
