@@ -21,14 +21,14 @@ test "each side may have eight outliers, but not nine" {
   expect outliers_of([3, 3, 3, 91]) == [6]
 }
 
-test "if an empty bin cuts any off, only those count, on either side" {
+test "cut-off beads count in place of the thin edges, on either side" {
   expect outliers_of([1, 1, 3, 93, 2]) == [5, 2]
   expect outliers_of([1, 0, 3, 94, 2]) == [1]
   expect outliers_of([1, 0, 2, 0, 3, 92, 2]) == [3]
   expect outliers_of([1, 0, 3, 92, 2, 0, 2]) == [1, 2]
 }
 
-test "beyond two empty bins, a bin of any height holds outliers, along with any others cut off" {
+test "far-off beads may be in a bin of any height, and count along with cut-off ones" {
   expect outliers_of([5, 0, 0, 95]) == [5]
   expect outliers_of([9, 0, 0, 89, 2]) == [9]
   expect outliers_of([5, 0, 0, 6, 0, 0, 89]) == [11]
