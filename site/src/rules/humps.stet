@@ -162,6 +162,12 @@ fn humps_around(pile: Pile, valley: Pair) -> List<Humps> {
     every right in rights { are_fullest_humps(pile, Humps { left, valley, right }) }
   }
 
+  prove every humps: Humps {
+    if humps.valley == valley and are_fullest_humps(pile, humps) {
+      lefts.has(humps.left) and rights.has(humps.right)
+    }
+  }
+
   lefts.flat_map(left => rights.map(right => Humps { left, valley, right }))
 }
 
