@@ -200,6 +200,8 @@ proof fn sides_never_meet(heap: Pile) {
   sums_from_the_right(heap.counts, bin_count)
   prove heap.counts[..left].sum() <= 15
   prove heap.counts.reversed()[..right].sum() <= 15
+
+  // The bins short of the right side hold too many beads to lie within the left one.
   prove heap.counts[..bin_count - right].sum() >= 85
 }
 
